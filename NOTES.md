@@ -1,0 +1,23 @@
+# Notes
+
+## Open questions about the spec
+1. **When is a recording "confirmed"?** Saving an entry and printing "recorded" can't be one step, so
+   the power can fail between them. Here an entry is confirmed once it's safe on disk, and
+   "recorded" is only printed after that. The one entry that was under way at a crash may therefore
+   be in the register, whole, though the clerk never saw the message. The clerk runs that command
+   again, and it either records the entry or says that it's already there.
+2. **Does a correction override a tare with a later date?** Here it doesn't. Every weighing from the
+   correction's date on is recomputed, but with the tare in force on its own date, which may be the
+   later one.
+3. **What if a gross weight is below the tare?** The spec's formula gives a negative net load, and a
+   correction can cause one. It's kept as it is, and isn't an overload.
+4. **How is a mistyped weighing or permitted load put right?** The spec only corrects tares, so
+   neither can be changed or withdrawn.
+
+## Rules that must always hold
+1. A weighing's net load is its gross weight minus the tare in force on its date, in whole kilograms.
+2. A weighing has an overload finding exactly when its net load exceeds the wagon's permitted load.
+3. A correction recomputes every weighing of its wagon on or after its date, and touches no other.
+4. No finding changes unnoticed: the report has every finding that changed, and nothing else.
+5. After a crash, the register holds exactly what was confirmed, in the order it was confirmed.
+6. An entry that's refused or cancelled leaves no trace, and no entry can stop the register opening.
