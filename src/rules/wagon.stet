@@ -1,0 +1,121 @@
+// One wagon's tares and weighings, and the rules for net loads and overload findings.
+pub module
+
+import time { Date }
+import ./tares { EntryNumber, Kilograms, Tare, TareHistory, is_in_force }
+
+// `entry`, `date` and `gross` are as they were recorded. The rest is worked out from them.
+pub data Weighing {
+  entry: EntryNumber,
+  date: Date,
+  gross: Kilograms,
+  tare: Tare,
+  net: Int,  // This is negative if the gross weight is below the tare.
+  is_overloaded: Bool,
+}
+
+pub type Wagon {
+  pub readonly permitted: Kilograms,
+  pub readonly tares: TareHistory,
+  pub readonly weighings: List<Weighing>,
+}
+  // A net load is the gross weight minus the tare in force on the weighing's date.
+  claim every weighing in @weighings {
+    is_in_force(@tares.all, weighing.tare, weighing.date)
+      and weighing.net == weighing.gross - weighing.tare.weight
+  }
+
+  // A weighing has an overload finding exactly when its net load exceeds the permitted load.
+  claim every weighing in @weighings { weighing.is_overloaded == (weighing.net > @permitted) }
+
+  // The weighings are sorted by date.
+  claim every i in 0..@weighings.size {
+    every j in i..@weighings.size { @weighings[i].date <= @weighings[j].date }
+  }
+
+pub fn Wagon.new(permitted: Kilograms) -> Wagon {
+  Wagon { permitted, tares: TareHistory.new(), weighings: [] }
+}
+
+fn assess(
+  entry: EntryNumber,
+  date: Date,
+  gross: Kilograms,
+  tare: Tare,
+  permitted: Kilograms,
+) -> Weighing {
+  net = gross - tare.weight
+  Weighing { entry, date, gross, tare, net, is_overloaded: net > permitted }
+}
+
+// Adds a weighing after any others of its date. Returns none, and changes nothing, if no tare is in
+// force on that date.
+pub fn Wagon.weigh(edit self, entry: EntryNumber, date: Date, gross: Kilograms) -> Weighing? {
+  claim (result is none) == every tare in @tares.all { tare.date > date }
+  claim @permitted == old @permitted and @tares == old @tares
+  claim if result is some(added) {
+    added.entry == entry
+      and added.date == date
+      and added.gross == gross
+      and @weighings.has(added)
+      and is_permutation(@weighings, old @weighings + [added])
+  } else {
+    @weighings == old @weighings
+  }
+
+  weighing = assess(entry, date, gross, try @tares.in_force(date), @permitted)
+  @weighings.insert(@weighings.partition_point(other => other.date <= date), weighing)
+  weighing
+}
+
+// A weighing as it was before a new tare was added, and as it was afterward.
+pub data Recomputed { before: Weighing, after: Weighing }
+
+pub fn Recomputed.changes_finding(self) -> Bool { @before.is_overloaded != @after.is_overloaded }
+
+// Adds a tare, and recomputes and returns every weighing on or after its date.
+pub fn Wagon.add_tare(edit self, tare: Tare) -> List<Recomputed> {
+  proved require every other in @tares.all { other.entry < tare.entry }
+  claim every each: Tare {
+    @tares.all.has(each) == (each == tare or (old @tares.all).has(each))
+  }
+
+  claim @permitted == old @permitted
+
+  // No weighing is lost, and what the weighbridge recorded is never altered.
+  claim @weighings.size == old @weighings.size
+  claim every i, was in old @weighings {
+    @weighings[i].entry == was.entry
+      and @weighings[i].date == was.date
+      and @weighings[i].gross == was.gross
+  }
+
+  // Earlier weighings aren't touched. The later ones are all returned, as they were and as they
+  // are.
+  claim every i, was in old @weighings {
+    if was.date < tare.date { @weighings[i] == was }
+  }
+
+  claim result.size <= @weighings.size
+  claim every i, was in old @weighings {
+    (was.date >= tare.date) == (i >= @weighings.size - result.size)
+  }
+
+  claim every i, each in result {
+    each.before == (old @weighings)[@weighings.size - result.size + i]
+      and each.after == @weighings[@weighings.size - result.size + i]
+  }
+
+  @tares.add(tare)
+  first = @weighings.partition_point(weighing => weighing.date < tare.date)
+  var recomputed = List<Recomputed>()
+  for at in first..@weighings.size {
+    before = @weighings[at]
+    in_force = @tares.in_force(before.date) else panic("the new tare is dated no later")
+    after = assess(before.entry, before.date, before.gross, in_force, @permitted)
+    recomputed.push(Recomputed { before, after })
+    @weighings[at] = after
+  }
+
+  recomputed
+}
