@@ -73,29 +73,29 @@ pub data Recomputed { before: Weighing, after: Weighing }
 
 pub fn Recomputed.changes_finding(self) -> Bool { @before.is_overloaded != @after.is_overloaded }
 
+// The wagon has gained just that tare. No weighing is lost, what the weighbridge recorded isn't
+// altered, and a weighing from before the tare's date isn't touched at all.
+pub spec fn is_tare_added(tare: Tare, was: Wagon, now: Wagon) -> Bool {
+  now.permitted == was.permitted
+    and now.weighings.size == was.weighings.size
+    and every each: Tare {
+      now.tares.all.has(each) == (each == tare or was.tares.all.has(each))
+    }
+    and every i, before in was.weighings {
+      after = now.weighings[i]
+      after.entry == before.entry
+        and after.date == before.date
+        and after.gross == before.gross
+        and (before.date >= tare.date or after == before)
+    }
+}
+
 // Adds a tare, and recomputes and returns every weighing on or after its date.
 pub fn Wagon.add_tare(edit self, tare: Tare) -> List<Recomputed> {
   proved require every other in @tares.all { other.entry < tare.entry }
-  claim every each: Tare {
-    @tares.all.has(each) == (each == tare or (old @tares.all).has(each))
-  }
+  claim is_tare_added(tare, old self, self)
 
-  claim @permitted == old @permitted
-
-  // No weighing is lost, and what the weighbridge recorded is never altered.
-  claim @weighings.size == old @weighings.size
-  claim every i, was in old @weighings {
-    @weighings[i].entry == was.entry
-      and @weighings[i].date == was.date
-      and @weighings[i].gross == was.gross
-  }
-
-  // Earlier weighings aren't touched. The later ones are all returned, as they were and as they
-  // are.
-  claim every i, was in old @weighings {
-    if was.date < tare.date { @weighings[i] == was }
-  }
-
+  // The result has each weighing from the tare's date on, as it was and as it is.
   claim result.size <= @weighings.size
   claim every i, was in old @weighings {
     (was.date >= tare.date) == (i >= @weighings.size - result.size)

@@ -1,0 +1,41 @@
+// What the clerk can record. The entries are all that's saved, and the rest is worked out from
+// them.
+pub module
+
+import bytes { Bytes }
+import time { Date }
+import ./tares { Kilograms }
+
+pub type WagonId = Text
+  where is_wagon_id(it),
+    "has to be a wagon's number or name, with no control characters and no space at either end"
+
+fn is_wagon_id(text: Str) -> Bool {
+  not text.is_empty()
+    and text == text.trim()
+    and text.bytes.all(byte => byte >= ' ' and byte != 127)
+}
+
+// A weight from the weighbridge: a wagon's tare if it was empty, or else its gross weight.
+pub data Reading { wagon: WagonId, date: Date, weight: Kilograms }
+
+pub type Entry =
+  | wagon(id: WagonId, permitted: Kilograms)
+  | tare(Reading)
+  | weighing(Reading)
+  | correction(Reading)
+
+pub Entry is Bytes { is_saved = true }
+
+pub fn Entry.wagon_id(self) -> WagonId {
+  match self {
+    :wagon(id, _) => id
+    :tare(reading) | :weighing(reading) | :correction(reading) => reading.wagon
+  }
+}
+
+// An entry is read back just as it was saved.
+claim every entry: Entry { bytes.try_decode<Entry>(bytes.encode(entry)) == entry }
+
+expect ["W1", "31 80 6650 123-4", "Å-7"].all(id => is_wagon_id(id))
+expect not ["", " W1", "W1 ", "W\n1"].any(id => is_wagon_id(id))

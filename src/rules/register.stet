@@ -1,0 +1,162 @@
+// The whole register in memory: what the entries so far add up to.
+pub module
+
+import ./entries { Entry, Reading, WagonId }
+import ./tares { EntryNumber, Kilograms, Tare }
+import ./wagon { Recomputed, Wagon, is_tare_added }
+
+pub type Register {
+  pub readonly wagons: Map<WagonId, Wagon>,
+  pub readonly entry_count: Int,
+  pub readonly changed_findings: List<ChangedFinding>,  // The oldest is first.
+}
+  claim every _, wagon in @wagons {
+    every tare in wagon.tares.all { tare.entry <= @entry_count }
+  }
+
+// An overload finding that a correction raised or cleared.
+pub data ChangedFinding { wagon: WagonId, correction: Tare, weighing: Recomputed }
+
+pub type Refusal =
+  | wagon_exists
+  | unknown_wagon
+  | no_tare_in_force
+  | tare_is_late  // It would reach weighings that are already recorded, as only a correction may.
+
+pub fn Register.new() -> Register {
+  claim result.wagons.is_empty() and result.entry_count == 0 and result.changed_findings.is_empty()
+
+  Register { wagons: Map(), entry_count: 0, changed_findings: [] }
+}
+
+pub fn Register.next_entry(self) -> EntryNumber { @entry_count + 1 }
+
+// Returns why the entry can't be applied, or none if it can. Saved entries are tested again each
+// time that the register is opened, so a stricter rule here could lock the yard out of its data.
+pub fn Register.refusal(self, entry: Entry) -> Refusal? {
+  claim (result is none) == match entry {
+    :wagon(id, _) => not @wagons.has(id)
+    :tare(reading) => @wagons.get(reading.wagon) is some(wagon)
+      and wagon.weighings.all(weighing => weighing.date < reading.date)
+    :weighing(reading) => @wagons.get(reading.wagon) is some(wagon)
+      and wagon.tares.all.any(tare => tare.date <= reading.date)
+    :correction(reading) => @wagons.has(reading.wagon)
+  }
+
+  wagon = @wagons.get(entry.wagon_id()) else {
+    return if entry is :wagon(_, _) { none } else { :unknown_wagon }
+  }
+
+  match entry {
+    :wagon(_, _) => :wagon_exists
+    :tare(reading) if wagon.weighings.last() is some(last) and last.date >= reading.date =>
+      :tare_is_late
+    :weighing(reading) if wagon.tares.in_force(reading.date) is none => :no_tare_in_force
+    :tare(_) | :weighing(_) | :correction(_) => none
+  }
+}
+
+// This is the only way that a register changes, whether the entry is new or is being replayed.
+pub fn Register.apply(edit self, entry: Entry) {
+  proved require @refusal(entry) is none
+  claim @entry_count == old @entry_count + 1
+
+  // An entry only affects its own wagon.
+  claim every other: WagonId {
+    other == entry.wagon_id() or @wagons.get(other) == (old @wagons).get(other)
+  }
+
+  claim @wagons.get(entry.wagon_id()) is some(now) and match (old @wagons).get(entry.wagon_id()) {
+    some(was) => is_applied(entry, @entry_count, was, now)
+    none => entry is :wagon(_, permitted)
+      and now.permitted == permitted
+      and now.weighings.is_empty()
+      and now.tares.all.is_empty()
+  }
+
+  // The report keeps what it had, and only a correction adds to it.
+  claim @changed_findings.size >= old @changed_findings.size
+  claim @changed_findings[..old @changed_findings.size] == old @changed_findings
+  claim if entry is :correction(reading) {
+    is_report_of(
+      @changed_findings[old @changed_findings.size..],
+      reading.wagon,
+      tare_of(reading, @entry_count),
+      (old @wagons)[reading.wagon],
+      @wagons[reading.wagon],
+    )
+  } else {
+    @changed_findings == old @changed_findings
+  }
+
+  number = @next_entry()
+  match entry {
+    :wagon(id, permitted) => @wagons[id] = Wagon(permitted)
+    :tare(reading) => _ = @wagons[reading.wagon].add_tare(tare_of(reading, number))
+    :weighing(reading) => _ = @wagons[reading.wagon].weigh(number, reading.date, reading.weight)
+    :correction(reading) => {
+      changed = correct(edit @wagons[reading.wagon], reading.wagon, tare_of(reading, number))
+      @changed_findings.append(changed)
+    }
+  }
+
+  @entry_count = number
+}
+
+fn tare_of(reading: Reading, entry: EntryNumber) -> Tare {
+  Tare { entry, date: reading.date, weight: reading.weight }
+}
+
+fn correct(edit wagon: Wagon, id: WagonId, correction: Tare) -> List<ChangedFinding> {
+  proved require every tare in wagon.tares.all { tare.entry < correction.entry }
+  claim is_tare_added(correction, old wagon, wagon)
+  claim is_report_of(result, id, correction, old wagon, wagon)
+
+  wagon.add_tare(correction)
+    .filter(weighing => weighing.changes_finding())
+    .map(weighing => ChangedFinding { wagon: id, correction, weighing })
+}
+
+// What an entry does to a wagon that's already in the register.
+spec fn is_applied(entry: Entry, number: EntryNumber, was: Wagon, now: Wagon) -> Bool {
+  match entry {
+    :wagon(_, _) => false
+    :tare(reading) =>
+      is_tare_added(tare_of(reading, number), was, now) and now.weighings == was.weighings
+    :correction(reading) => is_tare_added(tare_of(reading, number), was, now)
+    :weighing(reading) => now.permitted == was.permitted
+      and now.tares == was.tares
+      and any added in now.weighings {
+        added.entry == number
+          and added.date == reading.date
+          and added.gross == reading.weight
+          and is_permutation(now.weighings, was.weighings + [added])
+      }
+  }
+}
+
+// The report has every finding that differs between `was` and `now`, and nothing else.
+spec fn is_report_of(
+  report: [ChangedFinding],
+  id: WagonId,
+  correction: Tare,
+  was: Wagon,
+  now: Wagon,
+) -> Bool {
+  was.weighings.size == now.weighings.size
+    and every i, before in was.weighings {
+      if before.is_overloaded != now.weighings[i].is_overloaded {
+        any line in report {
+          line.weighing.before == before and line.weighing.after == now.weighings[i]
+        }
+      }
+    }
+    and every line in report {
+      line.wagon == id
+        and line.correction == correction
+        and line.weighing.before.is_overloaded != line.weighing.after.is_overloaded
+        and any i, before in was.weighings {
+          line.weighing.before == before and line.weighing.after == now.weighings[i]
+        }
+    }
+}
