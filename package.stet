@@ -3,6 +3,9 @@ stet 55 sha384:26ddffcae810c9e652173bd82c143449b901fbec22662ef3d37be99e9c436ea6b
 // The rules can use no file, clock or other port, and can import no other layer.
 folder src/rules restricted
 
+// The storage layer can import the rules, but not the command.
+folder src/storage trusted
+
 // All that this program may access. If its code needs more, stet check says what to add.
 limits src/main.stet
   may read args

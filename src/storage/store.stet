@@ -1,0 +1,120 @@
+// Keeps a register in a folder, as a write-ahead log of its entries.
+//
+// The log has no checkpoints. The register holds every entry that was ever recorded, so a snapshot
+// would be no smaller than the log.
+pub module
+
+import bytes
+import io
+import rules/entries { Entry, Reading, WagonId }
+import rules/register { Register }
+import rules/tares { Kilograms }
+import server/wal
+
+const log_name = "entries"
+
+// The cases that hold a text have the cause, in words for the user.
+pub type StoreError =
+  | no_register
+  | cannot_open(Text)
+  | not_saved(Text)
+  | maybe_saved(Text)  // The entry couldn't be saved or taken back, so the next run may find it.
+
+// An open register. No other run can use its folder meanwhile.
+pub unique type Store { pub readonly register: Register, log: wal.BlockingLog }
+
+// Makes an empty register in the folder, unless it has one.
+pub fn create(folder: Path) {
+  if has_log(folder) { return }
+  io.make_folders(folder) catch e { fail StoreError.cannot_open("{e}") }
+  _lock = wait_for_turn(folder)
+  _ = open(folder)
+}
+
+// Returns the register as it is now, and leaves it free for other runs.
+pub fn read(folder: Path) -> Register {
+  if not has_log(folder) { fail StoreError.no_register }
+  _lock = wait_for_turn(folder)
+
+  // `wal.read` wouldn't do, since it can show an entry that a killed run wrote and never synced.
+  Store { register, log } = open(folder)
+  if not log.is_ok() {
+    Log.line("warning: the disk is full or failing, and the last entry may not be safe on it yet")
+  }
+
+  register
+}
+
+// Opens the register for `work` to record entries in. Print the result afterward, so that a slow
+// reader doesn't keep other runs waiting.
+pub fn change<R, E>(folder: Path, work: fn(edit Store) -> R fails E) -> R {
+  if not has_log(folder) { fail StoreError.no_register }
+  _lock = wait_for_turn(folder)
+  var store = open(folder)
+
+  // Otherwise `work` might tell the clerk that an entry is there, and a power cut then lose it.
+  if not store.log.repair() { fail StoreError.cannot_open("the disk is full or failing") }
+
+  work(edit store)
+}
+
+// Opening a log would create it, which a mistyped folder mustn't do. A log is these two files.
+fn has_log(folder: Path) -> Bool {
+  (io.exists("{folder}/{log_name}.0") or io.exists("{folder}/{log_name}.1")) catch e {
+    fail StoreError.cannot_open("{e}")
+  }
+}
+
+// The log has a lock too, but that one turns a second run away instead of making it wait.
+fn wait_for_turn(folder: Path) -> io.Lock {
+  io.lock("{folder}/") catch e { fail StoreError.cannot_open("{e}") }
+}
+
+fn open(folder: Path) -> Store {
+  var register = Register.new()
+  log = wal.open_blocking(folder, log_name, record => replay(edit register, record)) catch e {
+    fail StoreError.cannot_open(e.operator_message())
+  }
+
+  Store { register, log }
+}
+
+fn replay(edit register: Register, record: [u8]) -> Bool {
+  // Whatever `Store.record` saved is accepted again, so no entry can stop the register opening.
+  claim result
+    == (bytes.try_decode<Entry>(record) is some(entry) and (old register).refusal(entry) is none)
+
+  entry = bytes.try_decode<Entry>(record) else return false
+  if register.refusal(entry) is not none { return false }
+  register.apply(entry)
+  true
+}
+
+// Each of these returns once its entry is safe on disk. It fails with a Refusal or a StoreError.
+pub fn Store.add_wagon(edit self, id: WagonId, permitted: Kilograms) {
+  @record(:wagon(id, permitted))
+}
+
+pub fn Store.record_tare(edit self, reading: Reading) { @record(:tare(reading)) }
+pub fn Store.record_weighing(edit self, reading: Reading) { @record(:weighing(reading)) }
+
+fn Store.record(edit self, entry: Entry) {
+  // Only this entry is logged, at most once, and only if the rules accept it.
+  claim wal.BlockingLog.append.calls.size <= 1
+  claim before wal.BlockingLog.append(_, record) {
+    bytes.try_decode<Entry>(record) == entry and (old @register).refusal(entry) is none
+  }
+
+  // It's applied only once the log has it, and a failure leaves the register as it was.
+  claim before Register.apply(_, applied) { applied == entry and wal.BlockingLog.append returned _ }
+  claim if succeeds { Register.apply called } else { identical(@register, old @register) }
+
+  if @register.refusal(entry) is some(refusal) { fail refusal }
+  @log.append(bytes.encode(entry)) catch e {
+    cause = e.operator_message()
+    is_gone = e.had_no_effect() or @log.repair()
+    fail if is_gone { StoreError.not_saved(cause) } else { StoreError.maybe_saved(cause) }
+  }
+
+  @register.apply(entry)
+}
