@@ -1,48 +1,111 @@
-// program [FILE]
-//
-// Reads the named file, or standard input if there's none, passes the bytes to the rules module,
-// and writes the result to standard output.
+// The clerk's command. It reads the command line, calls the storage layer and prints the outcome.
 import cli
 import io
 import system
-import ./sample
+import time { Date }
+import rules/entries { Reading, WagonId }
+import rules/register { Refusal, Register }
+import rules/tares { Kilograms }
+import storage/store { StoreError }
+import ./output
 
-// Reads a file, and writes the result.
-data Options { file: cli.File? }
-
-Options is cli.Cli { file as "FILE" }
-
-// The ways that a run can fail. Each one holds the message for the user.
-type Failure = read_failed(Text) | write_failed(Text)
-
-// This keeps the whole input in memory. If it may be large, use the reader's `each_line` instead.
-fn read_input(file: cli.File?) -> List<u8> {
-  reader = if file is some(named) { io.reader(named.path()) } else { io.stdin() }
-  reader.read_all()
+// Keeps a register of wagon tares and weighings. Dates are YYYY-MM-DD, and weights are whole
+// kilograms.
+data Options {
+  register: cli.File?,  // the register's folder (default: ./register)
+  command: Command,
 }
 
-// If you add commands that change saved data, have them all save through one function, and check
-// your rules about that data there (`stet doc PROVE-MORE.change`).
-fn run(options: Options) {
-  input = read_input(options.file) catch e { fail Failure.read_failed("{e}") }
-  output = sample.process(input)
-  io.with_stdout(printer => printer(output)) catch e {
-    fail Failure.write_failed("the output is incomplete: {e.text()}")
+type Command =
+  | add(wagon: WagonId, permitted_kg: Kilograms)  // add a wagon, with its permitted load
+  // record a tare that's later than the wagon's weighings
+  | tare(wagon: WagonId, date: Date, tare_kg: Kilograms)
+  | weigh(wagon: WagonId, date: Date, gross_kg: Kilograms)  // record a gross weighing
+  | list(wagon: WagonId)  // list a wagon's weighings, with net loads and findings
+
+Options is cli.Cli { register as "-r --register FOLDER", command as "COMMAND" }
+
+// Carries out a command, and returns what to print.
+fn run(folder: Path, command: Command) -> Text {
+  match command {
+    :add(id, permitted) => add_wagon(folder, id, permitted)
+    :tare(wagon, date, weight) => record_tare(folder, Reading { wagon, date, weight })
+    :weigh(wagon, date, weight) => record_weighing(folder, Reading { wagon, date, weight })
+    :list(id) => list_weighings(folder, id)
   }
 }
 
-// Prints the message on standard error, with any control characters escaped, and returns the code.
-fn report_error(exit_code: u8, message: Str) -> u8 {
-  io.report(exit_code, "program: {system.unquoted_line(message)}")
+fn add_wagon(folder: Path, id: WagonId, permitted: Kilograms) -> Text {
+  store.create(folder)
+  store.change(folder, (edit open) => {
+    open.add_wagon(id, permitted)
+    output.wagon_added(open.register.entry_count, id, permitted)
+  })
+}
+
+fn record_tare(folder: Path, reading: Reading) -> Text {
+  store.change(folder, (edit open) => {
+    open.record_tare(reading)
+    output.tare_recorded(open.register.entry_count, reading)
+  })
+}
+
+fn record_weighing(folder: Path, reading: Reading) -> Text {
+  store.change(folder, (edit open) => {
+    open.record_weighing(reading)
+    wagon = open.register.wagons[reading.wagon]
+    weighing = wagon.weighings.last_where(each => each.entry == open.register.entry_count)
+      else panic("the weighing has just been recorded")
+    output.weighing_recorded(reading.wagon, wagon.permitted, weighing)
+  })
+}
+
+fn list_weighings(folder: Path, id: WagonId) -> Text {
+  saved = store.read(folder)
+  output.listing(id, saved.wagons.get(id) else fail Refusal.unknown_wagon)
+}
+
+table Exit        | code: u8 {
+  refused         | 1  // 2 is for a mistake in the command line.
+  storage_failed  | 3
+  outcome_unknown | 4
+  output_lost     | 5
+}
+
+fn stop(exit: Exit, message: Str) -> u8 {
+  io.report(exit.code, "wagons: {system.unquoted_line(message)}")
+}
+
+table explain(refusal: Refusal) -> Str {
+  :wagon_exists     => "that wagon is already in the register"
+  :unknown_wagon    => "that wagon isn't in the register"
+  :no_tare_in_force => "the wagon has no tare on or before that date, so record one first"
+  :tare_is_late     => "the wagon has weighings on or after that date, so record this tare with `correct`"
+}
+
+fn report_store_error(problem: StoreError, folder: Str) -> u8 {
+  match problem {
+    :no_register =>
+      stop(:storage_failed, "there's no register in \"{folder}\". Adding a wagon starts one")
+    :cannot_open(cause) => stop(:storage_failed, "the register can't be opened: {cause}")
+    :not_saved(cause) => stop(:storage_failed, "nothing was recorded: {cause}")
+    :maybe_saved(cause) =>
+      stop(:outcome_unknown, "the entry may or may not have been recorded: {cause}")
+  }
 }
 
 fn main() -> u8 {
-  options = cli.read<Options>("program") catch e { return cli.report(e) }
-  run(options) catch failure {
-    return match failure {
-      :read_failed(message) => report_error(2, message)
-      :write_failed(message) => report_error(3, message)
+  options = cli.read<Options>("wagons") catch e { return cli.report(e) }
+  folder: Path = if options.register is some(named) { named.path() } else { "register" }
+  text = run(folder, options.command) catch e {
+    return match e {
+      Refusal(refusal) => stop(:refused, explain(refusal))
+      StoreError(problem) => report_store_error(problem, options.register?.text() else "register")
     }
+  }
+
+  io.with_stdout(add => add(text)) catch e {
+    return stop(:output_lost, "the command was carried out, but its output was lost: {e}")
   }
 
   0

@@ -1,81 +1,89 @@
-// These tests run the real main on a simulated machine. Add your spec's examples here.
-import tasks
-import server/scenarios { CommandResult, check_concurrent, run_command, start_command }
+// These tests run the real main on a simulated machine.
+import server/scenarios { CommandResult, run_command }
 
-// Runs a test's commands on a machine that starts with these files.
-fn with_tool(scene: fn()) {
-  scenarios.run(main, autostart: false, files: [("in", "a\nb\n")], scene)
+with scenarios
+
+fn with_tool(scene: fn()) { scenarios.run(main, autostart: false, scene) }
+
+// Runs a command that has to succeed, and returns what it printed.
+fn succeed(command: Str) -> Text {
+  outcome = run_command(command)
+  expect outcome.exit_code == 0
+  outcome.stdout
 }
 
-// Commands that may run at the same time on the same files. List every command that writes, and one
-// that reads. The test pauses one command at each of its file operations in turn, and runs the
-// other meanwhile. If two runs never share a file, delete this table and its test.
-table Concurrent | arguments: Str {
-  read           | "in"
-}
-
-test "two commands at once act as if one ran after the other" (
-  first: Concurrent,
-  second: Concurrent,
-) with scenarios {
-  // `busy` lists the messages with which a command refuses to run beside another on purpose.
-  with_tool(() => check_concurrent(first.arguments, second.arguments, busy: ["it's busy"]))
-}
-
-// A test like this one suits a command that writes files. It tries a kill, a power loss and a
-// failing disk at each of the command's file operations, and then runs the command again. `reads`
-// are commands that print the state. Without them, it compares the files.
-//
-//   test "whatever fails, the state is the old one or the new one" with scenarios {
-//     with_tool(() => check_all_or_nothing("append in c", reads: ["show c"]))
-//   }
-
-// The generated input uses only a few words, so that the same word often appears more than once.
-table Word | text: Str {
-  a        | "a"
-  b        | "b"
-  blank    | ""
-}
-
-// Replace this with a model of your spec: work out the answer in a slow and obvious way, and
-// compare the whole output.
-test "matches a simple model" (words: List<Word>, ends_with_newline: Bool) with scenarios {
-  var input = words.map(word => word.text).join("\n")
-  if ends_with_newline { input += "\n" }
-  expected = input  // Compute this from `words`, as the spec describes.
+// Wagon A may carry 60 t, has a tare of 20 t from March 1, and was weighed on the 10th and 20th.
+fn with_yard(scene: fn()) {
   with_tool(() => {
-    expect run_command("", input: input) == CommandResult { stdout: expected }
+    _ = succeed("add A 60000")
+    _ = succeed("tare A 2026-03-01 20000")
+    _ = succeed("weigh A 2026-03-10 80000")
+    _ = succeed("weigh A 2026-03-20 80200")
+    scene()
   })
 }
 
-// Changes one byte of a valid input, or truncates the input there. A loop that stops making
-// progress runs into the limits and fails this test.
-test "damaged input doesn't hang the program" (position: u16, new_byte: u8?) {
-  var input = copy "a\nb\n".bytes  // Use an input that has every part of your format in it.
-  index = Int(position) % input.size
-  if new_byte is some(byte) { input[index] = byte } else { input.truncate(index) }
-  _ = tasks.isolated(
-    limits: tasks.Limits { cpu: :total(1s), memory: 1 << 28 },
-    () => sample.process(input).size,
-  )
+fn refused(message: Str) -> CommandResult {
+  CommandResult { exit_code: 1, stderr: "wagons: {message}\n" }
 }
 
-// Write one line for each case. Keep long output in a file:
-// `const expected: [u8] = embed "../test/a.out"`.
-test "the spec's examples, and each exit code" with scenarios {
+test "a wagon is added, tared, weighed and listed" {
   with_tool(() => {
-    expect run_command("in") == CommandResult { stdout: "a\nb\n" }
-    expect run_command("x")
-      == CommandResult { exit_code: 2, stderr: "program: \"x\": no such file or folder\n" }
-    expect run_command("--help").stdout.contains("usage")
+    expect succeed("add A 60000") == "Recorded entry 1: wagon A, permitted load 60000 kg\n"
+    expect succeed("list A") == "Wagon A, permitted load 60000 kg\nNo weighings\n"
+    expect succeed("tare A 2026-03-01 20000")
+      == "Recorded entry 2: wagon A, tare 20000 kg from 2026-03-01\n"
+    expect succeed("weigh A 2026-03-20 80001")
+      == "Recorded entry 3: wagon A on 2026-03-20, gross 80001 kg, tare 20000 kg, net 60001 kg, "
+        + "OVERLOAD by 1 kg\n"
+    expect succeed("weigh A 2026-03-01 80000")
+      == "Recorded entry 4: wagon A on 2026-03-01, gross 80000 kg, tare 20000 kg, net 60000 kg, ok\n"
+    _ = succeed("weigh A 2026-03-20 19980")
+    expect succeed("list A") == """
+      Wagon A, permitted load 60000 kg
+      Entry  Date        Gross   Tare    Net  Finding
+          4  2026-03-01  80000  20000  60000  ok
+          3  2026-03-20  80001  20000  60001  OVERLOAD by 1 kg
+          5  2026-03-20  19980  20000    -20  below tare
+
+      """
   })
 }
 
-// To choose another code, print with `io.write_stdout`.
-test "a reader that goes away ends the tool with 141" with scenarios {
-  with_tool(() => {
-    process = start_command("in")
-    process.close_output()
-    expect process.wait_for_exit(1m) == 141
+test "a refusal says why, and uses up no entry" {
+  with_yard(() => {
+    expect run_command("add A 1") == refused("that wagon is already in the register")
+    expect run_command("list B") == refused("that wagon isn't in the register")
+    expect run_command("weigh B 2026-03-10 80000") == refused("that wagon isn't in the register")
+    expect run_command("weigh A 2026-02-28 80000")
+      == refused("the wagon has no tare on or before that date, so record one first")
+    expect run_command("tare A 2026-03-20 19000") == refused(
+      "the wagon has weighings on or after that date, so record this tare with `correct`"
+    )
+    expect succeed("add B 1").starts_with("Recorded entry 5:")
+  })
+}
+
+test "a weight, date or wagon that makes no sense is a mistake in the command line" {
+  with_yard(() => {
+    for weight in ["0", "-5", "80000.5", "80t", "9223372036854775808"] {
+      expect run_command("weigh A 2026-03-21 {weight}").exit_code == 2
+    }
+
+    expect run_command("weigh A 2026-02-30 80000").exit_code == 2
+    expect run_command("add '' 60000").exit_code == 2
+    expect run_command("add 'A ' 60000").exit_code == 2
+  })
+}
+
+test "each folder has its own register" {
+  with_yard(() => {
+    expect run_command("--register north list A") == CommandResult {
+      exit_code: 3,
+      stderr: "wagons: there's no register in \"north\". Adding a wagon starts one\n",
+    }
+
+    expect succeed("--register north add A 1").starts_with("Recorded entry 1:")
+    expect succeed("list A").starts_with("Wagon A, permitted load 60000 kg")
   })
 }
