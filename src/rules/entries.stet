@@ -13,7 +13,7 @@ pub type WagonId = Text
 fn is_wagon_id(text: Str) -> Bool {
   not text.is_empty()
     and text == text.trim()
-    and text.bytes.all(byte => byte >= ' ' and byte != 127)
+    and not text.char_list().any(each => each.is_unsafe_to_print())
 }
 
 // A weight from the weighbridge: a wagon's tare if it was empty, or else its gross weight.
@@ -38,4 +38,4 @@ pub fn Entry.wagon_id(self) -> WagonId {
 claim every entry: Entry { bytes.try_decode<Entry>(bytes.encode(entry)) == entry }
 
 expect ["W1", "31 80 6650 123-4", "Å-7"].all(id => is_wagon_id(id))
-expect not ["", " W1", "W1 ", "W\n1"].any(id => is_wagon_id(id))
+expect not ["", " W1", "W1 ", "W\n1", "W\u{9b}1", "W\u{202e}1"].any(id => is_wagon_id(id))
