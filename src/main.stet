@@ -17,11 +17,20 @@ data Options {
 }
 
 type Command =
-  | add(wagon: WagonId, permitted_kg: Kilograms)  // add a wagon, with its permitted load
-  // record a tare that's later than the wagon's weighings
+  // add a wagon, with its permitted load
+  | add(wagon: WagonId, permitted_kg: Kilograms)
+  // record a tare that's dated after all of the wagon's weighings
   | tare(wagon: WagonId, date: Date, tare_kg: Kilograms)
-  | weigh(wagon: WagonId, date: Date, gross_kg: Kilograms)  // record a gross weighing
-  | list(wagon: WagonId)  // list a wagon's weighings, with net loads and findings
+  // record a gross weighing
+  | weigh(wagon: WagonId, date: Date, gross_kg: Kilograms)
+  // record a late tare, and recompute the weighings from its date on
+  | correct(wagon: WagonId, date: Date, tare_kg: Kilograms, CorrectOptions)
+  // list a wagon's weighings, with net loads and findings
+  | list(wagon: WagonId)
+
+data CorrectOptions {
+  dry_run: Bool,  // show what would change, and record nothing
+}
 
 Options is cli.Cli { register as "-r --register FOLDER", command as "COMMAND" }
 
@@ -31,6 +40,8 @@ fn run(folder: Path, command: Command) -> Text {
     :add(id, permitted) => add_wagon(folder, id, permitted)
     :tare(wagon, date, weight) => record_tare(folder, Reading { wagon, date, weight })
     :weigh(wagon, date, weight) => record_weighing(folder, Reading { wagon, date, weight })
+    :correct(wagon, date, weight, options) =>
+      correct_tare(folder, Reading { wagon, date, weight }, options.dry_run)
     :list(id) => list_weighings(folder, id)
   }
 }
@@ -57,6 +68,23 @@ fn record_weighing(folder: Path, reading: Reading) -> Text {
     weighing = wagon.weighings.last_where(each => each.entry == open.register.entry_count)
       else panic("the weighing has just been recorded")
     output.weighing_recorded(reading.wagon, wagon.permitted, weighing)
+  })
+}
+
+fn correct_tare(folder: Path, reading: Reading, is_dry_run: Bool) -> Text {
+  claim if is_dry_run { store.Store.commit never called }
+  claim if succeeds and not is_dry_run { store.Store.commit returned _ }
+
+  store.change(folder, (edit open) => {
+    correction = open.begin_correction(reading)
+    effects = output.effects(correction.recomputed)
+    if is_dry_run {
+      correction.cancel()
+      return output.correction_cancelled(reading) + effects
+    }
+
+    open.commit(take correction)
+    output.correction_recorded(open.register.entry_count, reading) + effects
   })
 }
 

@@ -87,3 +87,43 @@ test "each folder has its own register" {
     expect succeed("list A").starts_with("Wagon A, permitted load 60000 kg")
   })
 }
+
+test "a correction recomputes the weighings from its date on, and shows the findings that change" {
+  with_yard(() => {
+    expect succeed("correct A 2026-03-20 20200") == """
+      Recorded entry 5: wagon A, tare corrected to 20200 kg from 2026-03-20
+      Weighings recomputed: 1, net loads changed: 1, findings changed: 1
+      Weighing  Date        Old net  New net  Overload
+             4  2026-03-20    60200    60000  cleared
+
+      """
+    expect succeed("correct A 2026-03-02 19900") == """
+      Recorded entry 6: wagon A, tare corrected to 19900 kg from 2026-03-02
+      Weighings recomputed: 2, net loads changed: 1, findings changed: 1
+      Weighing  Date        Old net  New net  Overload
+             3  2026-03-10    60000    60100  RAISED
+
+      """
+    expect succeed("list A") == """
+      Wagon A, permitted load 60000 kg
+      Entry  Date        Gross   Tare    Net  Finding
+          3  2026-03-10  80000  19900  60100  OVERLOAD by 100 kg
+          4  2026-03-20  80200  20200  60000  ok
+
+      """
+    expect run_command("correct B 2026-03-02 1") == refused("that wagon isn't in the register")
+  })
+}
+
+test "a dry run shows what a correction would do, and records nothing" {
+  with_yard(() => {
+    before = succeed("list A")
+    expect succeed("correct A 2026-03-01 20100 --dry-run") == """
+      Dry run, nothing recorded: wagon A, tare corrected to 20100 kg from 2026-03-01
+      Weighings recomputed: 2, net loads changed: 2, findings changed: 0
+
+      """
+    expect succeed("list A") == before
+    expect succeed("add B 1").starts_with("Recorded entry 5:")
+  })
+}

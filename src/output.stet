@@ -2,7 +2,7 @@
 import unicode
 import rules/entries { Reading, WagonId }
 import rules/tares { EntryNumber, Kilograms }
-import rules/wagon { Wagon, Weighing }
+import rules/wagon { Recomputed, Wagon, Weighing }
 
 pub fn wagon_added(entry: EntryNumber, id: WagonId, permitted: Kilograms) -> Text {
   "Recorded entry {entry}: wagon {id}, permitted load {permitted} kg\n"
@@ -15,6 +15,40 @@ pub fn tare_recorded(entry: EntryNumber, tare: Reading) -> Text {
 pub fn weighing_recorded(id: WagonId, permitted: Kilograms, weighing: Weighing) -> Text {
   "Recorded entry {weighing.entry}: wagon {id} on {weighing.date}, gross {weighing.gross} kg, "
     + "tare {weighing.tare.weight} kg, net {weighing.net} kg, {finding(weighing, permitted)}\n"
+}
+
+pub fn correction_recorded(entry: EntryNumber, tare: Reading) -> Text {
+  "Recorded entry {entry}: wagon {tare.wagon}, tare corrected to {tare.weight} kg from {tare.date}\n"
+}
+
+pub fn correction_cancelled(tare: Reading) -> Text {
+  "Dry run, nothing recorded: wagon {tare.wagon}, tare corrected to {tare.weight} kg from {tare.date}\n"
+}
+
+// Counts what a correction does, and lists the findings that it changes.
+pub fn effects(recomputed: [Recomputed]) -> Text {
+  net_count = recomputed.count(weighing => weighing.before.net != weighing.after.net)
+  changed = recomputed.filter(weighing => weighing.changes_finding())
+  summary = "Weighings recomputed: {recomputed.size}, net loads changed: {net_count}, "
+    + "findings changed: {changed.size}\n"
+  if changed.is_empty() { return summary }
+
+  var rows: List<List<Text>> = [change_headings]
+  for weighing in changed { rows.push(change_cells(weighing)) }
+  summary + unicode.format_table(rows, change_alignments)
+}
+
+const change_headings: List<Text> = ["Weighing", "Date", "Old net", "New net", "Overload"]
+const change_alignments: List<unicode.Align> = [:right, :left, :right, :right, :left]
+
+fn change_cells(weighing: Recomputed) -> List<Text> {
+  [
+    "{weighing.after.entry}",
+    "{weighing.after.date}",
+    "{weighing.before.net}",
+    "{weighing.after.net}",
+    if weighing.after.is_overloaded { "RAISED" } else { "cleared" },
+  ]
 }
 
 fn finding(weighing: Weighing, permitted: Kilograms) -> Text {

@@ -103,6 +103,12 @@ pub fn Register.apply(edit self, entry: Entry) {
   @entry_count = number
 }
 
+// Returns the weighings that a correction would recompute, if it were the next entry.
+pub fn Register.preview(self, correction: Reading) -> List<Recomputed> fails Refusal {
+  var wagon = copy @wagons.get(correction.wagon) else fail Refusal.unknown_wagon
+  wagon.add_tare(tare_of(correction, @next_entry()))
+}
+
 fn tare_of(reading: Reading, entry: EntryNumber) -> Tare {
   Tare { entry, date: reading.date, weight: reading.weight }
 }

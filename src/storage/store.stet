@@ -8,7 +8,8 @@ import bytes
 import io
 import rules/entries { Entry, Reading, WagonId }
 import rules/register { Register }
-import rules/tares { Kilograms }
+import rules/tares { EntryNumber, Kilograms }
+import rules/wagon { Recomputed }
 import server/wal
 
 const log_name = "entries"
@@ -97,6 +98,30 @@ pub fn Store.add_wagon(edit self, id: WagonId, permitted: Kilograms) {
 
 pub fn Store.record_tare(edit self, reading: Reading) { @record(:tare(reading)) }
 pub fn Store.record_weighing(edit self, reading: Reading) { @record(:weighing(reading)) }
+
+// A correction that has been worked out but not recorded. It has to be committed or cancelled, and
+// committing one is the only way to record a correction.
+pub unique type Correction {
+  reading: Reading,
+  pub readonly entry: EntryNumber,
+  pub readonly recomputed: List<Recomputed>,
+} must finish
+
+pub fn Store.begin_correction(self, reading: Reading) -> Correction {
+  Correction { reading, entry: @register.next_entry(), recomputed: @register.preview(reading) }
+}
+
+// Returns once the correction is safe on disk. It's one record in the log, however many weighings
+// it recomputes, so a crash can't leave it half done.
+pub fn Store.commit(edit self, take correction: Correction) {
+  // An entry in between would have made `recomputed` out of date.
+  require correction.entry == @register.next_entry()
+
+  Correction { reading, .. } = take correction
+  @record(:correction(reading))
+}
+
+pub fn Correction.cancel(take self) { Correction { .. } = take self }
 
 fn Store.record(edit self, entry: Entry) {
   // Only this entry is logged, at most once, and only if the rules accept it.

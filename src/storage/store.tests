@@ -53,3 +53,17 @@ test "a record that isn't a valid entry is reported, and not skipped" {
   change("yard", (edit store) => store.log.append(record))
   expect read("yard") fails StoreError.cannot_open(_)
 }
+
+test "a correction takes effect when it's committed, and not if it's cancelled" {
+  set_up_yard()
+  is_committed = each(true, false)
+  change("yard", (edit store) => {
+    correction = store.begin_correction(reading(10, 19_900))
+    nets = correction.recomputed.map(weighing => weighing.after.net)
+    if is_committed { store.commit(take correction) } else { correction.cancel() }
+    expect nets == [60_100]
+  })
+
+  Disk.restart(each(0..10))
+  expect saved_nets() == if is_committed { [60_100] } else { [60_000] }
+}
