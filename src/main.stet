@@ -5,7 +5,7 @@ import system
 import time { Date }
 import rules/entries { Reading, WagonId }
 import rules/register { Refusal, Register }
-import rules/tares { Kilograms }
+import rules/tares { EntryNumber, Kilograms }
 import storage/store { StoreError }
 import ./output
 
@@ -27,12 +27,19 @@ type Command =
   | correct(wagon: WagonId, date: Date, tare_kg: Kilograms, CorrectOptions)
   // list a wagon's weighings, with net loads and findings
   | list(wagon: WagonId)
+  // print the findings that corrections have changed, for one wagon or for all
+  | report(wagon: WagonId?, ReportOptions)
 
 data CorrectOptions {
   dry_run: Bool,  // show what would change, and record nothing
 }
 
+data ReportOptions {
+  after: Size = 0,  // leave out the corrections up to this entry
+}
+
 Options is cli.Cli { register as "-r --register FOLDER", command as "COMMAND" }
+ReportOptions is cli.Cli { after as "--after ENTRY" }
 
 // Carries out a command, and returns what to print.
 fn run(folder: Path, command: Command) -> Text {
@@ -43,6 +50,7 @@ fn run(folder: Path, command: Command) -> Text {
     :correct(wagon, date, weight, options) =>
       correct_tare(folder, Reading { wagon, date, weight }, options.dry_run)
     :list(id) => list_weighings(folder, id)
+    :report(id, options) => report_findings(folder, id, options.after)
   }
 }
 
@@ -91,6 +99,16 @@ fn correct_tare(folder: Path, reading: Reading, is_dry_run: Bool) -> Text {
 fn list_weighings(folder: Path, id: WagonId) -> Text {
   saved = store.read(folder)
   output.listing(id, saved.wagons.get(id) else fail Refusal.unknown_wagon)
+}
+
+fn report_findings(folder: Path, only: WagonId?, after: EntryNumber) -> Text {
+  saved = store.read(folder)
+  if only is some(id) and not saved.wagons.has(id) { fail Refusal.unknown_wagon }
+  output.report(
+    saved.changed_findings.filter(
+      line => line.correction.entry > after and (only is none or line.wagon == only)
+    )
+  )
 }
 
 table Exit        | code: u8 {

@@ -127,3 +127,30 @@ test "a dry run shows what a correction would do, and records nothing" {
     expect succeed("add B 1").starts_with("Recorded entry 5:")
   })
 }
+
+test "the report has each finding that a correction changed, in the order that they changed" {
+  with_yard(() => {
+    expect succeed("report") == "No findings changed\n"
+    _ = succeed("add B 10000")
+    _ = succeed("tare B 2026-03-01 9000")
+    _ = succeed("weigh B 2026-03-02 19000")
+    _ = succeed("correct A 2026-03-05 19900")
+    _ = succeed("correct B 2026-03-01 8999")
+    _ = succeed("correct A 2026-03-05 20300")
+    expect succeed("report") == """
+      Correction  Wagon  Effective    Tare  Weighing  Date        Old net  New net  Overload
+               8  A      2026-03-05  19900         3  2026-03-10    60000    60100  RAISED
+               9  B      2026-03-01   8999         7  2026-03-02    10000    10001  RAISED
+              10  A      2026-03-05  20300         3  2026-03-10    60100    59700  cleared
+              10  A      2026-03-05  20300         4  2026-03-20    60300    59900  cleared
+
+      """
+    expect succeed("report B --after 8") == """
+      Correction  Wagon  Effective   Tare  Weighing  Date        Old net  New net  Overload
+               9  B      2026-03-01  8999         7  2026-03-02    10000    10001  RAISED
+
+      """
+    expect succeed("report B --after 9") == "No findings changed\n"
+    expect run_command("report C") == refused("that wagon isn't in the register")
+  })
+}

@@ -1,6 +1,7 @@
 // What the commands print on standard output.
 import unicode
 import rules/entries { Reading, WagonId }
+import rules/register { ChangedFinding }
 import rules/tares { EntryNumber, Kilograms }
 import rules/wagon { Recomputed, Wagon, Weighing }
 
@@ -36,6 +37,20 @@ pub fn effects(recomputed: [Recomputed]) -> Text {
   var rows: List<List<Text>> = [change_headings]
   for weighing in changed { rows.push(change_cells(weighing)) }
   summary + unicode.format_table(rows, change_alignments)
+}
+
+pub fn report(lines: [ChangedFinding]) -> Text {
+  if lines.is_empty() { return "No findings changed\n" }
+
+  var rows: List<List<Text>> = [["Correction", "Wagon", "Effective", "Tare"] + change_headings]
+  for line in lines {
+    tare = line.correction
+    rows.push(
+      ["{tare.entry}", line.wagon, "{tare.date}", "{tare.weight}"] + change_cells(line.weighing)
+    )
+  }
+
+  unicode.format_table(rows, [:right, :left, :left, :right] + change_alignments)
 }
 
 const change_headings: List<Text> = ["Weighing", "Date", "Old net", "New net", "Overload"]
