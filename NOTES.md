@@ -21,3 +21,12 @@
 4. No finding changes unnoticed: the report has every finding that changed, and nothing else.
 5. After a crash, the register holds exactly what was confirmed, in the order it was confirmed.
 6. An entry that's refused or cancelled leaves no trace, and no entry can stop the register opening.
+
+## Other rules
+- A correction may be dated before the wagon's first tare, or after its last weighing.
+- Dates aren't compared with the clock, so one in the future is accepted.
+- Wagon ids are compared exactly, so `a1` isn't `A1`. An id can't be empty, have a control
+  character, or begin or end with a space.
+- Every weight, and the permitted load, is at least 1 kg.
+- A tare or a correction counts as a repeat only while the earlier one is still the tare for that
+  date, so going back to a tare that was replaced is a new entry.

@@ -3,7 +3,7 @@ import cli
 import io
 import system
 import time { Date }
-import rules/entries { Reading, WagonId }
+import rules/entries { Entry, Reading, WagonId }
 import rules/register { Refusal, Register }
 import rules/tares { EntryNumber, Kilograms }
 import storage/store { StoreError }
@@ -22,13 +22,17 @@ type Command =
   // record a tare that's dated after all of the wagon's weighings
   | tare(wagon: WagonId, date: Date, tare_kg: Kilograms)
   // record a gross weighing
-  | weigh(wagon: WagonId, date: Date, gross_kg: Kilograms)
+  | weigh(wagon: WagonId, date: Date, gross_kg: Kilograms, WeighOptions)
   // record a late tare, and recompute the weighings from its date on
   | correct(wagon: WagonId, date: Date, tare_kg: Kilograms, CorrectOptions)
   // list a wagon's weighings, with net loads and findings
   | list(wagon: WagonId)
   // print the findings that corrections have changed, for one wagon or for all
   | report(wagon: WagonId?, ReportOptions)
+
+data WeighOptions {
+  again: Bool,  // record it even if the wagon has a weighing with the same date and weight
+}
 
 data CorrectOptions {
   dry_run: Bool,  // show what would change, and record nothing
@@ -46,7 +50,8 @@ fn run(folder: Path, command: Command) -> Text {
   match command {
     :add(id, permitted) => add_wagon(folder, id, permitted)
     :tare(wagon, date, weight) => record_tare(folder, Reading { wagon, date, weight })
-    :weigh(wagon, date, weight) => record_weighing(folder, Reading { wagon, date, weight })
+    :weigh(wagon, date, weight, options) =>
+      record_weighing(folder, Reading { wagon, date, weight }, options.again)
     :correct(wagon, date, weight, options) =>
       correct_tare(folder, Reading { wagon, date, weight }, options.dry_run)
     :list(id) => list_weighings(folder, id)
@@ -64,13 +69,15 @@ fn add_wagon(folder: Path, id: WagonId, permitted: Kilograms) -> Text {
 
 fn record_tare(folder: Path, reading: Reading) -> Text {
   store.change(folder, (edit open) => {
+    refuse_repeat(open.register, :tare(reading))
     open.record_tare(reading)
     output.tare_recorded(open.register.entry_count, reading)
   })
 }
 
-fn record_weighing(folder: Path, reading: Reading) -> Text {
+fn record_weighing(folder: Path, reading: Reading, allows_repeat: Bool) -> Text {
   store.change(folder, (edit open) => {
+    if not allows_repeat { refuse_repeat(open.register, :weighing(reading)) }
     open.record_weighing(reading)
     wagon = open.register.wagons[reading.wagon]
     weighing = wagon.weighings.last_where(each => each.entry == open.register.entry_count)
@@ -84,6 +91,7 @@ fn correct_tare(folder: Path, reading: Reading, is_dry_run: Bool) -> Text {
   claim if succeeds and not is_dry_run { store.Store.commit returned _ }
 
   store.change(folder, (edit open) => {
+    refuse_repeat(open.register, :correction(reading))
     correction = open.begin_correction(reading)
     effects = output.effects(correction.recomputed)
     if is_dry_run {
@@ -94,6 +102,13 @@ fn correct_tare(folder: Path, reading: Reading, is_dry_run: Bool) -> Text {
     open.commit(take correction)
     output.correction_recorded(open.register.entry_count, reading) + effects
   })
+}
+
+type Repeat { entry: Entry, earlier: EntryNumber }
+
+// This makes it safe to run a command again, when a crash has left it unclear whether it worked.
+fn refuse_repeat(saved: Register, entry: Entry) {
+  if saved.earlier_copy(entry) is some(earlier) { fail Repeat { entry, earlier } }
 }
 
 fn list_weighings(folder: Path, id: WagonId) -> Text {
@@ -129,14 +144,26 @@ table explain(refusal: Refusal) -> Str {
   :tare_is_late     => "the wagon has weighings on or after that date, so record this tare with `correct`"
 }
 
+fn explain_repeat(repeat: Repeat) -> Text {
+  advice = match repeat.entry {
+    :weighing(_) => ". If it's a second weighing with the same result, add --again"
+    :correction(_) => ". `report` shows any findings that it changed"
+    :wagon(_, _) | :tare(_) => ""
+  }
+
+  "that's already recorded, as entry {repeat.earlier}{advice}"
+}
+
 fn report_store_error(problem: StoreError, folder: Str) -> u8 {
   match problem {
     :no_register =>
       stop(:storage_failed, "there's no register in \"{folder}\". Adding a wagon starts one")
     :cannot_open(cause) => stop(:storage_failed, "the register can't be opened: {cause}")
     :not_saved(cause) => stop(:storage_failed, "nothing was recorded: {cause}")
-    :maybe_saved(cause) =>
-      stop(:outcome_unknown, "the entry may or may not have been recorded: {cause}")
+    :maybe_saved(cause) => stop(
+      :outcome_unknown,
+      "the entry may have been recorded, so run the command again to be sure: {cause}",
+    )
   }
 }
 
@@ -146,6 +173,7 @@ fn main() -> u8 {
   text = run(folder, options.command) catch e {
     return match e {
       Refusal(refusal) => stop(:refused, explain(refusal))
+      Repeat(repeat) => stop(:refused, explain_repeat(repeat))
       StoreError(problem) => report_store_error(problem, options.register?.text() else "register")
     }
   }

@@ -154,3 +154,24 @@ test "the report has each finding that a correction changed, in the order that t
     expect run_command("report C") == refused("that wagon isn't in the register")
   })
 }
+
+test "a command that's run twice records one entry" {
+  with_yard(() => {
+    expect run_command("tare A 2026-03-01 20000") == refused("that's already recorded, as entry 2")
+    expect run_command("weigh A 2026-03-10 80000") == refused(
+      "that's already recorded, as entry 3. If it's a second weighing with the same result, add --again"
+    )
+    _ = succeed("correct A 2026-03-01 19900")
+    expect run_command("correct A 2026-03-01 19900")
+      == refused("that's already recorded, as entry 5. `report` shows any findings that it changed")
+  })
+}
+
+test "a second weighing with the same result, or a return to an old tare, can be recorded" {
+  with_yard(() => {
+    expect succeed("weigh A 2026-03-10 80000 --again").starts_with("Recorded entry 5:")
+    expect succeed("correct A 2026-03-01 19900").starts_with("Recorded entry 6:")
+    expect succeed("correct A 2026-03-01 20000").starts_with("Recorded entry 7:")
+    expect succeed("tare A 2026-04-01 20000").starts_with("Recorded entry 8:")
+  })
+}

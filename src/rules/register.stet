@@ -56,6 +56,23 @@ pub fn Register.refusal(self, entry: Entry) -> Refusal? {
   }
 }
 
+// If the register already says what this entry does, returns the earlier entry that said it. A
+// clerk who saw no confirmation before a crash will enter the same figures again.
+pub fn Register.earlier_copy(self, entry: Entry) -> EntryNumber? {
+  wagon = try @wagons.get(entry.wagon_id())
+  match entry {
+    :wagon(_, _) => none  // `refusal` turns away any wagon that's added twice.
+    :weighing(reading) => wagon.weighings.last_where(
+      each => each.date == reading.date and each.gross == reading.weight
+    )?.entry
+    :tare(reading) | :correction(reading) => {
+      // Going back to a tare that has since been replaced isn't a repeat.
+      tare = try wagon.tares.in_force(reading.date)
+      if tare.date == reading.date and tare.weight == reading.weight { tare.entry } else { none }
+    }
+  }
+}
+
 // This is the only way that a register changes, whether the entry is new or is being replayed.
 pub fn Register.apply(edit self, entry: Entry) {
   proved require @refusal(entry) is none
