@@ -25,7 +25,7 @@ type Command =
   | weigh(wagon: WagonId, date: Date, gross_kg: Kilograms, WeighOptions)
   // record a late tare, and recompute the weighings from its date on
   | correct(wagon: WagonId, date: Date, tare_kg: Kilograms, CorrectOptions)
-  // list a wagon's weighings, with net loads and findings
+  // list a wagon's tares and weighings, with net loads and findings
   | list(wagon: WagonId)
   // print the findings that corrections have changed, for one wagon or for all
   | report(wagon: WagonId?, ReportOptions)

@@ -30,7 +30,7 @@ fn refused(message: Str) -> CommandResult {
 test "a wagon is added, tared, weighed and listed" {
   with_tool(() => {
     expect succeed("add A 60000") == "Recorded entry 1: wagon A, permitted load 60000 kg\n"
-    expect succeed("list A") == "Wagon A, permitted load 60000 kg\nNo weighings\n"
+    expect succeed("list A") == "Wagon A, permitted load 60000 kg\n\nNo tares\n\nNo weighings\n"
     expect succeed("tare A 2026-03-01 20000")
       == "Recorded entry 2: wagon A, tare 20000 kg from 2026-03-01\n"
     expect succeed("weigh A 2026-03-20 80001")
@@ -41,6 +41,10 @@ test "a wagon is added, tared, weighed and listed" {
     _ = succeed("weigh A 2026-03-20 19980")
     expect succeed("list A") == """
       Wagon A, permitted load 60000 kg
+
+      Entry  From         Tare
+          2  2026-03-01  20000
+
       Entry  Date        Gross   Tare    Net  Finding
           4  2026-03-01  80000  20000  60000  ok
           3  2026-03-20  80001  20000  60001  OVERLOAD by 1 kg
@@ -106,6 +110,12 @@ test "a correction recomputes the weighings from its date on, and shows the find
       """
     expect succeed("list A") == """
       Wagon A, permitted load 60000 kg
+
+      Entry  From         Tare
+          2  2026-03-01  20000
+          6  2026-03-02  19900
+          5  2026-03-20  20200
+
       Entry  Date        Gross   Tare    Net  Finding
           3  2026-03-10  80000  19900  60100  OVERLOAD by 100 kg
           4  2026-03-20  80200  20200  60000  ok
@@ -173,5 +183,6 @@ test "a second weighing with the same result, or a return to an old tare, can be
     expect succeed("correct A 2026-03-01 19900").starts_with("Recorded entry 6:")
     expect succeed("correct A 2026-03-01 20000").starts_with("Recorded entry 7:")
     expect succeed("tare A 2026-04-01 20000").starts_with("Recorded entry 8:")
+    expect succeed("list A").contains("    6  2026-03-01  19900  replaced by entry 7\n")
   })
 }

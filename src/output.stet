@@ -77,8 +77,27 @@ fn finding(weighing: Weighing, permitted: Kilograms) -> Text {
 }
 
 pub fn listing(id: WagonId, wagon: Wagon) -> Text {
-  title = "Wagon {id}, permitted load {wagon.permitted} kg\n"
-  if wagon.weighings.is_empty() { return title + "No weighings\n" }
+  "Wagon {id}, permitted load {wagon.permitted} kg\n\n{tare_table(wagon)}\n{weighing_table(wagon)}"
+}
+
+fn tare_table(wagon: Wagon) -> Text {
+  if wagon.tares.all.is_empty() { return "No tares\n" }
+
+  var rows: List<List<Text>> = [["Entry", "From", "Tare"]]
+  for tare in wagon.tares.all {
+    var row: List<Text> = ["{tare.entry}", "{tare.date}", "{tare.weight}"]
+    if wagon.tares.in_force(tare.date) is some(current) and current != tare {
+      row.push("replaced by entry {current.entry}")
+    }
+
+    rows.push(row)
+  }
+
+  unicode.format_table(rows, [:right, :left, :right])
+}
+
+fn weighing_table(wagon: Wagon) -> Text {
+  if wagon.weighings.is_empty() { return "No weighings\n" }
 
   var rows: List<List<Text>> = [["Entry", "Date", "Gross", "Tare", "Net", "Finding"]]
   for weighing in wagon.weighings {
@@ -92,5 +111,5 @@ pub fn listing(id: WagonId, wagon: Wagon) -> Text {
     ])
   }
 
-  title + unicode.format_table(rows, [:right, :left, :right, :right, :right])
+  unicode.format_table(rows, [:right, :left, :right, :right, :right])
 }
