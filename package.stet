@@ -10,3 +10,9 @@ folder src/storage trusted
 limits src/main.stet
   may edit $--register, register
   only src/storage/ may use files
+
+// This test writes a large log itself, and runs the built program on it.
+limits test/large.stet
+  may edit register
+  may run $PROGRAM *
+  only test/large may use files
