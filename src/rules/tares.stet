@@ -2,6 +2,7 @@
 pub module
 
 import time { Date }
+import ./search
 
 pub type Kilograms = Int where it > 0, "has to be a weight above 0, in whole kilograms"
 
@@ -37,7 +38,7 @@ pub fn TareHistory.in_force(self, day: Date) -> Tare? {
   claim if result is some(tare) { is_in_force(@all, tare, day) }
   claim (result is none) == every tare in @all { tare.date > day }
 
-  end = @all.partition_point(tare => tare.date <= day)
+  end = search.partition_point(@all, tare => tare.date <= day)
   if end == 0 { none } else { @all[end - 1] }
 }
 
@@ -45,5 +46,5 @@ pub fn TareHistory.add(edit self, tare: Tare) {
   proved require every other in @all { other.entry < tare.entry }
   claim every each: Tare { @all.has(each) == (each == tare or (old @all).has(each)) }
 
-  @all.insert(@all.partition_point(other => other.date <= tare.date), tare)
+  @all.insert(search.partition_point(@all, other => other.date <= tare.date), tare)
 }

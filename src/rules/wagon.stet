@@ -2,6 +2,7 @@
 pub module
 
 import time { Date }
+import ./search
 import ./tares { EntryNumber, Kilograms, Tare, TareHistory, is_in_force }
 
 // `entry`, `date` and `gross` are as they were recorded. The rest is worked out from them.
@@ -64,7 +65,7 @@ pub fn Wagon.weigh(edit self, entry: EntryNumber, date: Date, gross: Kilograms) 
   }
 
   weighing = assess(entry, date, gross, try @tares.in_force(date), @permitted)
-  @weighings.insert(@weighings.partition_point(other => other.date <= date), weighing)
+  @weighings.insert(search.partition_point(@weighings, other => other.date <= date), weighing)
   weighing
 }
 
@@ -107,7 +108,7 @@ pub fn Wagon.add_tare(edit self, tare: Tare) -> List<Recomputed> {
   }
 
   @tares.add(tare)
-  first = @weighings.partition_point(weighing => weighing.date < tare.date)
+  first = search.partition_point(@weighings, weighing => weighing.date < tare.date)
   var recomputed = List<Recomputed>()
   for at in first..@weighings.size {
     before = @weighings[at]
