@@ -1,4 +1,6 @@
 // The clerk's command. It reads the command line, calls the storage layer and prints the outcome.
+must only panic explicitly
+
 import cli
 import io
 import system
@@ -79,10 +81,8 @@ fn record_weighing(folder: Path, reading: Reading, allows_repeat: Bool) -> Text 
   store.change(folder, (edit open) => {
     if not allows_repeat { refuse_repeat(open.register, :weighing(reading)) }
     open.record_weighing(reading)
-    wagon = open.register.wagons[reading.wagon]
-    weighing = wagon.weighings.last_where(each => each.entry == open.register.entry_count)
-      else panic("the weighing has just been recorded")
-    output.weighing_recorded(reading.wagon, wagon.permitted, weighing)
+    wagon = open.register.wagons.get(reading.wagon) else panic("an unknown wagon is refused")
+    output.weighing_recorded(open.register.entry_count, reading.wagon, wagon)
   })
 }
 

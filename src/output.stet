@@ -13,9 +13,11 @@ pub fn tare_recorded(entry: EntryNumber, tare: Reading) -> Text {
   "Recorded entry {entry}: wagon {tare.wagon}, tare {tare.weight} kg from {tare.date}\n"
 }
 
-pub fn weighing_recorded(id: WagonId, permitted: Kilograms, weighing: Weighing) -> Text {
+pub fn weighing_recorded(entry: EntryNumber, id: WagonId, wagon: Wagon) -> Text {
+  weighing = wagon.weighings.last_where(each => each.entry == entry)
+    else panic("the weighing has just been recorded")
   "Recorded entry {weighing.entry}: wagon {id} on {weighing.date}, gross {weighing.gross} kg, "
-    + "tare {weighing.tare.weight} kg, net {weighing.net} kg, {finding(weighing, permitted)}\n"
+    + "tare {weighing.tare.weight} kg, net {weighing.net} kg, {finding(weighing, wagon.permitted)}\n"
 }
 
 pub fn correction_recorded(entry: EntryNumber, tare: Reading) -> Text {
@@ -67,6 +69,8 @@ fn change_cells(weighing: Recomputed) -> List<Text> {
 }
 
 fn finding(weighing: Weighing, permitted: Kilograms) -> Text {
+  require weighing.is_overloaded == (weighing.net > permitted)
+
   if weighing.is_overloaded {
     "OVERLOAD by {weighing.net - permitted} kg"
   } else if weighing.net < 0 {

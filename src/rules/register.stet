@@ -29,7 +29,9 @@ pub fn Register.new() -> Register {
   Register { wagons: Map(), entry_count: 0, changed_findings: [] }
 }
 
-pub fn Register.next_entry(self) -> EntryNumber { @entry_count + 1 }
+pub fn Register.next_entry(self) -> EntryNumber {
+  @entry_count.checked_add(1) else panic("no disk can hold that many entries")
+}
 
 // Returns why the entry can't be applied, or none if it can. Saved entries are tested again each
 // time that the register is opened, so a stricter rule here could lock the yard out of its data.

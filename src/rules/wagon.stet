@@ -29,6 +29,12 @@ pub type Wagon {
   // A weighing has an overload finding exactly when its net load exceeds the permitted load.
   claim every weighing in @weighings { weighing.is_overloaded == (weighing.net > @permitted) }
 
+  // Whatever its tares are, a wagon is never said to carry all that it weighs, or found overloaded
+  // when the whole wagon weighs no more than it may carry.
+  claim every weighing in @weighings {
+    weighing.net < weighing.gross and (weighing.gross > @permitted or not weighing.is_overloaded)
+  }
+
   // The weighings are sorted by date.
   claim every i in 0..@weighings.size {
     every j in i..@weighings.size { @weighings[i].date <= @weighings[j].date }
