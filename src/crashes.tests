@@ -103,7 +103,9 @@ test "damage to an earlier entry is reported, and nothing is shown or recorded" 
     log[log.find_bytes("FIRST") else panic("the entry is missing")] = 'W'
     scenarios.write_file("register/entries.0", log)
     outcome = run_command(each("list THIRD", "add FOURTH 1"))
-    expect outcome.exit_code == 3 and outcome.stdout == ""
+    expect outcome.exit_code == 3
+      and outcome.stdout == ""
+      and outcome.stderr.contains("restore a backup")
     expect scenarios.read_file_bytes("register/entries.0") == log
   })
 }

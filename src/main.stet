@@ -158,6 +158,10 @@ fn report_store_error(problem: StoreError, folder: Str) -> u8 {
   match problem {
     :no_register =>
       stop(:storage_failed, "there's no register in \"{folder}\". Adding a wagon starts one")
+    :damaged => stop(
+      :storage_failed,
+      "the register in \"{folder}\" is damaged. Keep its files as they are, and restore a backup",
+    )
     :cannot_open(cause) => stop(:storage_failed, "the register can't be opened: {cause}")
     :not_saved(cause) => stop(:storage_failed, "nothing was recorded: {cause}")
     :maybe_saved(cause) => stop(

@@ -17,6 +17,7 @@ const log_name = "entries"
 // The cases that hold a text have the cause, in words for the user.
 pub type StoreError =
   | no_register
+  | damaged
   | cannot_open(Text)
   | not_saved(Text)
   | maybe_saved(Text)  // The entry couldn't be saved or taken back, so the next run may find it.
@@ -74,6 +75,7 @@ fn wait_for_turn(folder: Path) -> io.Lock {
 fn open(folder: Path) -> Store {
   var register = Register.new()
   log = wal.open_blocking(folder, log_name, record => replay(edit register, record)) catch e {
+    if e.cause is :damaged { fail StoreError.damaged }
     fail StoreError.cannot_open(e.operator_message())
   }
 

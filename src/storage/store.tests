@@ -51,7 +51,7 @@ test "a record that isn't a valid entry is reported, and not skipped" {
   set_up_yard()
   record = each(copy "nonsense".bytes, bytes.encode(Entry.wagon("A", 1)))
   change("yard", (edit store) => store.log.append(record))
-  expect read("yard") fails StoreError.cannot_open(_)
+  expect read("yard") fails StoreError.damaged
 }
 
 test "a correction takes effect when it's committed, and not if it's cancelled" {
