@@ -129,6 +129,9 @@ pub fn Register.preview(self, correction: Reading) -> List<Recomputed> fails Ref
 }
 
 fn tare_of(reading: Reading, entry: EntryNumber) -> Tare {
+  // The other claims call this too, so they wouldn't notice a slip in it.
+  claim result.entry == entry and result.date == reading.date and result.weight == reading.weight
+
   Tare { entry, date: reading.date, weight: reading.weight }
 }
 
