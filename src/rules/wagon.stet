@@ -117,6 +117,14 @@ pub fn Wagon.add_tare(edit self, tare: Tare) -> List<Recomputed> {
   first = search.partition_point(@weighings, weighing => weighing.date < tare.date)
   var recomputed = List<Recomputed>()
   for at in first..@weighings.size {
+    // The weighings from `first` up to `at` are in the result, and the rest are still as they were.
+    invariant recomputed.size == at - first
+    invariant every i, each in recomputed {
+      each.before == (old @weighings)[first + i] and each.after == @weighings[first + i]
+    }
+
+    invariant every i, was in old @weighings { first <= i < at or @weighings[i] == was }
+
     before = @weighings[at]
     in_force = @tares.in_force(before.date) else panic("the new tare is dated no later")
     after = assess(before.entry, before.date, before.gross, in_force, @permitted)
