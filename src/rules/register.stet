@@ -3,16 +3,21 @@ pub module
 
 import ./entries { Entry, Reading, WagonId }
 import ./tares { EntryNumber, Kilograms, Tare }
-import ./wagon { Recomputed, Wagon, is_tare_added }
+import ./wagon { Recomputed, Wagon, comes_before, is_tare_added }
 
 pub type Register {
   pub readonly wagons: Map<WagonId, Wagon>,
   pub readonly entry_count: Int,
-  pub readonly changed_findings: List<ChangedFinding>,  // The oldest is first.
+  pub readonly changed_findings: List<ChangedFinding>,
 }
   claim every _, wagon in @wagons {
     every tare in wagon.tares.all { tare.entry <= @entry_count }
+      and every weighing in wagon.weighings { weighing.entry <= @entry_count }
   }
+
+  // The whole report is in order, so it never has one change twice.
+  claim every line in @changed_findings { line.correction.entry <= @entry_count }
+  claim is_in_order(@changed_findings)
 
 // An overload finding that a correction raised or cleared.
 pub data ChangedFinding { wagon: WagonId, correction: Tare, weighing: Recomputed }
@@ -163,7 +168,19 @@ spec fn is_applied(entry: Entry, number: EntryNumber, was: Wagon, now: Wagon) ->
   }
 }
 
-// The report has every finding that differs between `was` and `now`, and nothing else.
+// A report goes by correction, oldest first, and then by weighing.
+spec fn is_in_order(report: [ChangedFinding]) -> Bool {
+  every i in 0..report.size {
+    every j in i + 1..report.size {
+      report[i].correction.entry < report[j].correction.entry
+        or (report[i].correction == report[j].correction
+          and comes_before(report[i].weighing.before, report[j].weighing.before))
+    }
+  }
+}
+
+// The report has every finding that differs between `was` and `now`, once each and in order, and
+// nothing else.
 spec fn is_report_of(
   report: [ChangedFinding],
   id: WagonId,
@@ -172,6 +189,7 @@ spec fn is_report_of(
   now: Wagon,
 ) -> Bool {
   was.weighings.size == now.weighings.size
+    and is_in_order(report)
     and every i, before in was.weighings {
       if before.is_overloaded != now.weighings[i].is_overloaded {
         any line in report {

@@ -35,10 +35,15 @@ pub type Wagon {
     weighing.net < weighing.gross and (weighing.gross > @permitted or not weighing.is_overloaded)
   }
 
-  // The weighings are sorted by date.
+  // The weighings are sorted, and none is there twice.
   claim every i in 0..@weighings.size {
-    every j in i..@weighings.size { @weighings[i].date <= @weighings[j].date }
+    every j in i + 1..@weighings.size { comes_before(@weighings[i], @weighings[j]) }
   }
+
+// Weighings go by date, and those of one date in the order that they were confirmed.
+pub spec fn comes_before(a: Weighing, b: Weighing) -> Bool {
+  a.date < b.date or (a.date == b.date and a.entry < b.entry)
+}
 
 pub fn Wagon.new(permitted: Kilograms) -> Wagon {
   Wagon { permitted, tares: TareHistory.new(), weighings: [] }
@@ -58,6 +63,7 @@ fn assess(
 // Adds a weighing after any others of its date. Returns none, and changes nothing, if no tare is in
 // force on that date.
 pub fn Wagon.weigh(edit self, entry: EntryNumber, date: Date, gross: Kilograms) -> Weighing? {
+  proved require every other in @weighings { other.entry < entry }
   claim (result is none) == every tare in @tares.all { tare.date > date }
   claim @permitted == old @permitted and @tares == old @tares
   claim if result is some(added) {
