@@ -8,7 +8,7 @@ import time { Date }
 import rules/entries { Entry, Reading, WagonId }
 import rules/register { Refusal, Register }
 import rules/tares { EntryNumber, Kilograms }
-import storage/store { StoreError }
+import storage/store { Store, StoreError }
 import ./output
 
 // Keeps a register of wagon tares and weighings. Dates are YYYY-MM-DD, and weights are whole
@@ -54,8 +54,10 @@ fn run(folder: Path, command: Command) -> Text {
     :tare(wagon, date, weight) => record_tare(folder, Reading { wagon, date, weight })
     :weigh(wagon, date, weight, options) =>
       record_weighing(folder, Reading { wagon, date, weight }, options.again)
-    :correct(wagon, date, weight, options) =>
-      correct_tare(folder, Reading { wagon, date, weight }, options.dry_run)
+    :correct(wagon, date, weight, options) => store.change(
+      folder,
+      (edit open) => correct_tare(edit open, Reading { wagon, date, weight }, options.dry_run),
+    )
     :list(id) => list_weighings(folder, id)
     :report(id, options) => report_findings(folder, id, options.after)
   }
@@ -86,22 +88,34 @@ fn record_weighing(folder: Path, reading: Reading, allows_repeat: Bool) -> Text 
   })
 }
 
-fn correct_tare(folder: Path, reading: Reading, is_dry_run: Bool) -> Text {
-  claim if is_dry_run { store.Store.commit never called }
-  claim if succeeds and not is_dry_run { store.Store.commit returned _ }
+fn correct_tare(edit open: Store, reading: Reading, is_dry_run: Bool) -> Text {
+  claim if is_dry_run {
+    Store.commit never called and identical(open.register, old open.register)
+  }
 
-  store.change(folder, (edit open) => {
-    refuse_repeat(open.register, :correction(reading))
-    correction = open.begin_correction(reading)
-    effects = output.effects(correction.recomputed)
-    if is_dry_run {
-      correction.cancel()
-      return output.correction_cancelled(reading) + effects
+  claim if succeeds and not is_dry_run { Store.commit returned _ }
+
+  // A dry run shows the same effects as the real thing, which are those of the register's preview.
+  claim if succeeds {
+    heading = if is_dry_run {
+      output.correction_cancelled(reading)
+    } else {
+      output.correction_recorded(open.register.entry_count, reading)
     }
 
-    open.commit(take correction)
-    output.correction_recorded(open.register.entry_count, reading) + effects
-  })
+    result == heading + output.effects((old open.register).preview(reading))
+  }
+
+  refuse_repeat(open.register, :correction(reading))
+  correction = open.begin_correction(reading)
+  effects = output.effects(correction.recomputed)
+  if is_dry_run {
+    correction.cancel()
+    return output.correction_cancelled(reading) + effects
+  }
+
+  open.commit(take correction)
+  output.correction_recorded(open.register.entry_count, reading) + effects
 }
 
 type Repeat { entry: Entry, earlier: EntryNumber }

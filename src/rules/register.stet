@@ -3,7 +3,7 @@ pub module
 
 import ./entries { Entry, Reading, WagonId }
 import ./tares { EntryNumber, Kilograms, Tare }
-import ./wagon { Recomputed, Wagon, comes_before, is_tare_added }
+import ./wagon { Recomputed, Wagon, comes_before, is_recomputed_from, is_tare_added }
 
 pub type Register {
   pub readonly wagons: Map<WagonId, Wagon>,
@@ -98,6 +98,16 @@ pub fn Register.apply(edit self, entry: Entry) {
       and now.tares.all.is_empty()
   }
 
+  // A correction does just what its preview showed.
+  claim if entry is :correction(reading) {
+    is_recomputed_from(
+      reading.date,
+      (old self).preview(reading),
+      (old @wagons)[reading.wagon],
+      @wagons[reading.wagon],
+    )
+  }
+
   // The report keeps what it had, and only a correction adds to it.
   claim @changed_findings.size >= old @changed_findings.size
   claim @changed_findings[..old @changed_findings.size] == old @changed_findings
@@ -129,6 +139,10 @@ pub fn Register.apply(edit self, entry: Entry) {
 
 // Returns the weighings that a correction would recompute, if it were the next entry.
 pub fn Register.preview(self, correction: Reading) -> List<Recomputed> fails Refusal {
+  // A dry run is refused just when the correction would be. `apply` claims that the result is
+  // right.
+  claim fails == (@refusal(:correction(correction)) is not none)
+
   var wagon = copy @wagons.get(correction.wagon) else fail Refusal.unknown_wagon
   wagon.add_tare(tare_of(correction, @next_entry()))
 }

@@ -103,21 +103,22 @@ pub spec fn is_tare_added(tare: Tare, was: Wagon, now: Wagon) -> Bool {
     }
 }
 
+// The list has each weighing from that date on, in order, as it was and as it is now.
+pub spec fn is_recomputed_from(date: Date, list: [Recomputed], was: Wagon, now: Wagon) -> Bool {
+  first = was.weighings.size - list.size
+  first >= 0
+    and now.weighings.size == was.weighings.size
+    and every i, before in was.weighings { (before.date >= date) == (i >= first) }
+    and every i, each in list {
+      each.before == was.weighings[first + i] and each.after == now.weighings[first + i]
+    }
+}
+
 // Adds a tare, and recomputes and returns every weighing on or after its date.
 pub fn Wagon.add_tare(edit self, tare: Tare) -> List<Recomputed> {
   proved require every other in @tares.all { other.entry < tare.entry }
   claim is_tare_added(tare, old self, self)
-
-  // The result has each weighing from the tare's date on, as it was and as it is.
-  claim result.size <= @weighings.size
-  claim every i, was in old @weighings {
-    (was.date >= tare.date) == (i >= @weighings.size - result.size)
-  }
-
-  claim every i, each in result {
-    each.before == (old @weighings)[@weighings.size - result.size + i]
-      and each.after == @weighings[@weighings.size - result.size + i]
-  }
+  claim is_recomputed_from(tare.date, result, old self, self)
 
   @tares.add(tare)
   first = search.partition_point(@weighings, weighing => weighing.date < tare.date)

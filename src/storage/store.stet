@@ -9,7 +9,7 @@ import io
 import rules/entries { Entry, Reading, WagonId }
 import rules/register { Register }
 import rules/tares { EntryNumber, Kilograms }
-import rules/wagon { Recomputed }
+import rules/wagon { Recomputed, is_recomputed_from }
 import server/wal
 
 const log_name = "entries"
@@ -104,7 +104,7 @@ pub fn Store.record_weighing(edit self, reading: Reading) { @record(:weighing(re
 // A correction that has been worked out but not recorded. It has to be committed or cancelled, and
 // committing one is the only way to record a correction.
 pub unique type Correction {
-  reading: Reading,
+  pub readonly reading: Reading,
   pub readonly entry: EntryNumber,
   pub readonly recomputed: List<Recomputed>,
 } must finish
@@ -116,6 +116,18 @@ pub fn Store.begin_correction(self, reading: Reading) -> Correction {
 // Returns once the correction is safe on disk. It's one record in the log, however many weighings
 // it recomputes, so a crash can't leave it half done.
 pub fn Store.commit(edit self, take correction: Correction) {
+  proved require correction.recomputed == @register.preview(correction.reading)
+
+  // It recomputes the weighings just as the clerk was shown.
+  claim if succeeds {
+    is_recomputed_from(
+      correction.reading.date,
+      correction.recomputed,
+      (old @register).wagons[correction.reading.wagon],
+      @register.wagons[correction.reading.wagon],
+    )
+  }
+
   // An entry in between would have made `recomputed` out of date.
   require correction.entry == @register.next_entry()
 
