@@ -2,7 +2,7 @@
 pub module
 
 import ./entries { Entry, Reading, WagonId }
-import ./tares { EntryNumber, Kilograms, Tare }
+import ./tares { EntryNumber, Kilograms, Tare, is_in_force }
 import ./wagon { Recomputed, Wagon, comes_before, is_recomputed_from, is_tare_added }
 
 pub type Register {
@@ -66,6 +66,12 @@ pub fn Register.refusal(self, entry: Entry) -> Refusal? {
 // If the register already says what this entry does, returns the earlier entry that said it. A
 // clerk who saw no confirmation before a crash will enter the same figures again.
 pub fn Register.earlier_copy(self, entry: Entry) -> EntryNumber? {
+  // Nothing new is taken for a repeat, and no repeat is missed. Of several copies, it's the latest.
+  claim if result is some(number) { already_says(self, entry, number) }
+  claim every number: EntryNumber {
+    if already_says(self, entry, number) { result is some(latest) and number <= latest }
+  }
+
   wagon = try @wagons.get(entry.wagon_id())
   match entry {
     :wagon(_, _) => none  // `refusal` turns away any wagon that's added twice.
@@ -97,6 +103,9 @@ pub fn Register.apply(edit self, entry: Entry) {
       and now.weighings.is_empty()
       and now.tares.all.is_empty()
   }
+
+  // The same entry again is a repeat or is refused, so a retry after a crash adds nothing.
+  claim already_says(self, entry, @entry_count) or @refusal(entry) == :wagon_exists
 
   // A correction does just what its preview showed.
   claim if entry is :correction(reading) {
@@ -162,6 +171,26 @@ fn correct(edit wagon: Wagon, id: WagonId, correction: Tare) -> List<ChangedFind
   wagon.add_tare(correction)
     .filter(weighing => weighing.changes_finding())
     .map(weighing => ChangedFinding { wagon: id, correction, weighing })
+}
+
+// The entry with that number has the same wagon, date and weight, and hasn't been replaced.
+spec fn already_says(register: Register, entry: Entry, number: EntryNumber) -> Bool {
+  register.wagons.get(entry.wagon_id()) is some(wagon) and match entry {
+    :wagon(_, _) => false
+    :weighing(reading) => any each in wagon.weighings {
+      each.entry == number and each.date == reading.date and each.gross == reading.weight
+    }
+    :tare(reading) | :correction(reading) =>
+      is_in_force(wagon.tares.all, tare_of(reading, number), reading.date)
+  }
+}
+
+// Turning a tare away as a repeat never leaves a load wrong, since adding it would change none.
+pub proof fn repeat_changes_no_load(register: Register, reading: Reading, was: Wagon, now: Wagon) {
+  require register.earlier_copy(:correction(reading)) is not none
+  require register.wagons.get(reading.wagon) == was
+  require is_tare_added(tare_of(reading, register.next_entry()), was, now)
+  claim every i, before in was.weighings { now.weighings[i].net == before.net }
 }
 
 // What an entry does to a wagon that's already in the register.
