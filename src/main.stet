@@ -47,8 +47,47 @@ data ReportOptions {
 Options is cli.Cli { register as "-r --register FOLDER", command as "COMMAND" }
 ReportOptions is cli.Cli { after as "--after ENTRY" }
 
+spec fn is_recording(command: Command) -> Bool {
+  match command {
+    :add(_, _) | :tare(_, _, _) | :weigh(_, _, _, _) => true
+    :correct(_, _, _, options) => not options.dry_run
+    :list(_) | :report(_, _) => false
+  }
+}
+
+// The entry is of the command's kind, and has its figures.
+spec fn is_about(entry: Entry, command: Command) -> Bool {
+  match command {
+    :add(id, permitted) => entry == :wagon(id, permitted)
+    :tare(wagon, date, weight) => entry == :tare(Reading { wagon, date, weight })
+    :weigh(wagon, date, weight, _) => entry == :weighing(Reading { wagon, date, weight })
+    :correct(wagon, date, weight, _) => entry == :correction(Reading { wagon, date, weight })
+    :list(_) | :report(_, _) => false
+  }
+}
+
+spec fn has_again(command: Command) -> Bool {
+  command is :weigh(_, _, _, options) and options.again
+}
+
 // Carries out a command, and returns what to print.
 fn run(folder: Path, command: Command) -> Text {
+  // It records at most the one entry that was asked for, and only succeeds once that's confirmed.
+  claim Store.record.calls.size <= 1
+  claim before Store.record(_, entry) { is_recording(command) and is_about(entry, command) }
+  claim if succeeds and is_recording(command) { Store.record returned _ }
+
+  // It turns an entry away as a repeat just when it should.
+  claim before Store.record(open, entry) {
+    has_again(command) or open.register.earlier_copy(entry) is none
+  }
+
+  claim if fails Repeat(_) {
+    not has_again(command) and Register.earlier_copy returned some(_) and Store.record never called
+  }
+
+  claim before Register.earlier_copy(_, entry) { is_about(entry, command) }
+
   match command {
     :add(id, permitted) => add_wagon(folder, id, permitted)
     :tare(wagon, date, weight) => record_tare(folder, Reading { wagon, date, weight })

@@ -12,6 +12,10 @@ import rules/tares { EntryNumber, Kilograms }
 import rules/wagon { Recomputed, is_recomputed_from }
 import server/wal
 
+// Nothing else can write to the log or change a register, so their claims cover every entry.
+claim never uses wal.BlockingLog.append except [Store.record]
+claim never uses Register.apply except [Store.record, replay]
+
 const log_name = "entries"
 
 // The cases that hold a text have the cause, in words for the user.
@@ -87,6 +91,10 @@ fn replay(edit register: Register, record: [u8]) -> Bool {
   claim result
     == (bytes.try_decode<Entry>(record) is some(entry) and (old register).refusal(entry) is none)
 
+  // A record that's accepted is applied, once and as it was saved.
+  claim before Register.apply(_, applied) { bytes.try_decode<Entry>(record) == applied }
+  claim register.entry_count == old register.entry_count + if result { 1 } else { 0 }
+
   entry = bytes.try_decode<Entry>(record) else return false
   if register.refusal(entry) is not none { return false }
   register.apply(entry)
@@ -147,6 +155,9 @@ fn Store.record(edit self, entry: Entry) {
   // It's applied only once the log has it, and a failure leaves the register as it was.
   claim before Register.apply(_, applied) { applied == entry and wal.BlockingLog.append returned _ }
   claim if succeeds { Register.apply called } else { identical(@register, old @register) }
+
+  // The log is tried for every entry that the rules accept.
+  claim if (old @register).refusal(entry) is none { wal.BlockingLog.append called }
 
   if @register.refusal(entry) is some(refusal) { fail refusal }
   @log.append(bytes.encode(entry)) catch e {
