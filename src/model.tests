@@ -1,139 +1,283 @@
 // Compares the command with a slow model of SPEC.md, which keeps only the entries and works out
 // every answer from scratch. It shares no code with the program.
 import random
-import server/scenarios { power_loss, run_command }
-import ./scenes { succeed, with_tool }
+import server/scenarios { CommandResult, power_loss, run_command }
+import ./scenes { with_tool }
 
 with scenarios
 
 // With so few values, entries often share a date, and loads often land on the permitted load.
-table ModelWagon | permitted: Int {
-  a              | 10
-  b              | 11
+pub table ModelWagon | permitted: Int {
+  a                  | 10
+  b                  | 11
+  c                  | 12
 }
 
-type Day = Int where 1 <= it <= 4
-type Extra = Int where 0 <= it <= 2
-type Kind = tare | weigh | correct
-type Step { kind: Kind, wagon: ModelWagon, day: Day, extra: Extra }
-
-fn Step.weight(self) -> Int {
-  if @kind is :weigh { 31 + @extra } else { 20 + @extra }
+pub table Gross | kg: Int {
+  light         | 20  // This is at or below every tare.
+  empty         | 21
+  low           | 31
+  middle        | 32
+  high          | 33
 }
 
-fn Step.date(self) -> Text { "2026-03-0{@day}" }
+pub type Day = Int where 1 <= it <= 4
+pub type TareWeight = Int where 20 <= it <= 22
+pub type After = Int where 0 <= it <= 60
 
-// The wagons are entries 1 and 2, and the steps follow them.
-fn entry_number(index: Int) -> Int { index + 3 }
+pub type Step =
+  | add(ModelWagon)
+  | tare(ModelWagon, Day, TareWeight)
+  | weigh(ModelWagon, Day, Gross, again: Bool)
+  | correct(ModelWagon, Day, TareWeight, is_dry_run: Bool)
+  | list(ModelWagon)
+  | report(ModelWagon?, After?)
 
-fn latest_tare(log: [Step], wagon: ModelWagon, day: Day) -> Step? {
-  var latest: Step? = none
-  for step in log {
-    if step.kind is :weigh or step.wagon != wagon or step.day > day { continue }
-    if step.day >= (latest?.day else 0) { latest = step }
-  }
-
-  latest
-}
-
-fn net_load(log: [Step], weighing: Step) -> Int {
-  weighing.weight()
-    - (latest_tare(log, weighing.wagon, weighing.day) else panic("no tare")).weight()
-}
-
-// A wagon's weighings by date, each with its entry number.
-fn weighings_of(log: [Step], wagon: ModelWagon) -> List<(Int, Step)> {
-  var found = List<(Int, Step)>()
-  for day in 1..=4 {
-    for index, step in log {
-      if step.kind is :weigh and step.wagon == wagon and step.day == day {
-        found.push((entry_number(index), step))
-      }
-    }
-  }
-
-  found
-}
-
-fn is_accepted(log: [Step], step: Step) -> Bool {
-  tare = latest_tare(log, step.wagon, step.day)
-  is_repeat = tare is some(same) and same.day == step.day and same.extra == step.extra
-  match step.kind {
-    :weigh => tare is not none
-    :correct => not is_repeat
-    :tare => not is_repeat and weighings_of(log, step.wagon).all(each => each.1.day < step.day)
+pub fn Step.command(self) -> Text {
+  match self {
+    :add(wagon) => "add {wagon.name} {wagon.permitted}"
+    :tare(wagon, day, kg) => "tare {wagon.name} {date(day)} {kg}"
+    :weigh(wagon, day, gross, again) =>
+      "weigh {wagon.name} {date(day)} {gross.kg} {if again { "--again" } else { "" }}"
+    :correct(wagon, day, kg, is_dry_run) =>
+      "correct {wagon.name} {date(day)} {kg} {if is_dry_run { "--dry-run" } else { "" }}"
+    :list(wagon) => "list {wagon.name}"
+    :report(only, after) => "report {only?.name else ""} {after.map(n => "--after {n}") else ""}"
   }
 }
 
-fn expected_weighings(log: [Step], wagon: ModelWagon) -> List<Text> {
-  weighings_of(log, wagon).map(((number, step)) => {
-    net = net_load(log, step)
-    finding = if net > wagon.permitted { "OVERLOAD by {net - wagon.permitted} kg" } else { "ok" }
-    "{number} {step.date()} {step.weight()} {step.weight() - net} {net} {finding}"
-  })
+fn date(day: Int) -> Text { "2026-03-0{day}" }
+
+// A wagon's own entry has day 0, and its permitted load as `kg`.
+type Kind = wagon | tare | weighing
+type Row { number: Int, kind: Kind, wagon: ModelWagon, day: Int, kg: Int }
+
+pub type Model { log: List<Row> }
+pub fn Model.new() -> Model { Model { log: [] } }
+
+// By date, and then by entry.
+fn rows_of(log: [Row], kind: Kind, wagon: ModelWagon) -> List<Row> {
+  log.filter(row => row.kind == kind and row.wagon == wagon).sorted_by(row => (row.day, row.number))
 }
 
-// Whatever kind an entry is, any finding that differs before and after it has to be reported.
-fn expected_report(log: [Step]) -> List<Text> {
+fn latest_tare(log: [Row], wagon: ModelWagon, day: Int) -> Row? {
+  rows_of(log, :tare, wagon).last_where(tare => tare.day <= day)
+}
+
+fn net_load(log: [Row], weighing: Row) -> Int {
+  weighing.kg - (latest_tare(log, weighing.wagon, weighing.day) else panic("no tare")).kg
+}
+
+fn finding(net: Int, wagon: ModelWagon) -> Text {
+  if net > wagon.permitted { return "OVERLOAD by {net - wagon.permitted} kg" }
+  if net < 0 { "below tare" } else { "ok" }
+}
+
+const change_heading = "Weighing Date Old net New net Overload\n"
+
+// A line for each finding that differs before and after an entry, whatever kind of entry it is.
+fn changes(log: [Row], cause: Row) -> List<Text> {
+  before = log[..cause.number - 1]
   var lines = List<Text>()
-  for index, step in log {
-    for (number, weighing) in weighings_of(log[..index], step.wagon) {
-      was = net_load(log[..index], weighing)
-      now = net_load(log[..index + 1], weighing)
-      if (was > step.wagon.permitted) == (now > step.wagon.permitted) { continue }
-      change = if now > step.wagon.permitted { "RAISED" } else { "cleared" }
-      cause = "{entry_number(index)} {step.wagon.name} {step.date()} {step.weight()}"
-      lines.push("{cause} {number} {weighing.date()} {was} {now} {change}")
-    }
+  for weighing in rows_of(before, :weighing, cause.wagon) {
+    was = net_load(before, weighing)
+    now = net_load(log[..cause.number], weighing)
+    if (was > cause.wagon.permitted) == (now > cause.wagon.permitted) { continue }
+    change = if now > cause.wagon.permitted { "RAISED" } else { "cleared" }
+    lines.push("{weighing.number} {date(weighing.day)} {was} {now} {change}\n")
   }
 
   lines
 }
 
-// The rows of the last table that a command prints, with one space between cells.
-fn printed_rows(command: Str) -> List<Text> {
-  lines = succeed(command).lines().map(line => line.words().list().join(" "))
-  heading = if lines.find_last_where(line => line.is_empty()) is some(gap) { gap + 1 } else { 0 }
-  copy lines[heading + 1..]
+fn effects(log: [Row], correction: Row) -> Text {
+  weighings = rows_of(log, :weighing, correction.wagon)
+  reached = weighings.count(each => each.day >= correction.day)
+  moved = weighings.count(each => net_load(log, each) != net_load(log[..log.size - 1], each))
+  lines = changes(log, correction)
+  "Weighings recomputed: {reached}, net loads changed: {moved}, findings changed: {lines.size}\n"
+    + table_or("", change_heading, lines)
 }
 
-fn compare_with_model(steps: [Step]) {
-  for wagon in ModelWagon.all { _ = succeed("add {wagon.name} {wagon.permitted}") }
+fn table_or(if_empty: Str, heading: Str, lines: [Text]) -> Text {
+  if lines.is_empty() { if_empty } else { heading + lines.join("") }
+}
 
-  var log = List<Step>()
-  for step in steps {
-    again = if step.kind is :weigh { "--again" } else { "" }
-    outcome =
-      run_command("{step.kind.name} {step.wagon.name} {step.date()} {step.weight()} {again}")
-    expect outcome.exit_code == if is_accepted(log, step) { 0 } else { 1 }
-    if is_accepted(log, step) { log.push(step) }
+fn listing(log: [Row], wagon: ModelWagon) -> Text {
+  tares = rows_of(log, :tare, wagon).map(tare => {
+    latest = (latest_tare(log, wagon, tare.day) else panic("no tare")).number
+    note = if latest == tare.number { "" } else { " replaced by entry {latest}" }
+    "{tare.number} {date(tare.day)} {tare.kg}{note}\n"
+  })
+
+  weighings = rows_of(log, :weighing, wagon).map(row => {
+    net = net_load(log, row)
+    "{row.number} {date(row.day)} {row.kg} {row.kg - net} {net} {finding(net, wagon)}\n"
+  })
+
+  "Wagon {wagon.name}, permitted load {wagon.permitted} kg\n\n"
+    + table_or("No tares\n", "Entry From Tare\n", tares)
+    + "\n"
+    + table_or("No weighings\n", "Entry Date Gross Tare Net Finding\n", weighings)
+}
+
+fn report(log: [Row], only: ModelWagon?, after: Int) -> Text {
+  var lines = List<Text>()
+  for row in log[min(after, log.size)..] {
+    if row.wagon != (only else row.wagon) { continue }
+    for change in changes(log, row) {
+      lines.push("{row.number} {row.wagon.name} {date(row.day)} {row.kg} {change}")
+    }
+  }
+
+  table_or("No findings changed\n", "Correction Wagon Effective Tare {change_heading}", lines)
+}
+
+type Refused { reason: Text }
+
+fn check_wagon(log: [Row], wagon: ModelWagon) {
+  if rows_of(log, :wagon, wagon).is_empty() {
+    fail Refused { reason: "that wagon isn't in the register" }
+  }
+}
+
+fn check_is_new(earlier: Row?, day: Int, kg: Int, advice: Str) {
+  if earlier is some(row) and row.day == day and row.kg == kg {
+    fail Refused { reason: "that's already recorded, as entry {row.number}{advice}" }
+  }
+}
+
+// Carries out a step, and returns what it prints.
+fn Model.carry_out(edit self, step: Step) -> Text {
+  number = @log.size + 1
+  match step {
+    :add(wagon) => {
+      if not rows_of(@log, :wagon, wagon).is_empty() {
+        fail Refused { reason: "that wagon is already in the register" }
+      }
+
+      @log.push(Row { number, kind: :wagon, wagon, day: 0, kg: wagon.permitted })
+      "Recorded entry {number}: wagon {wagon.name}, permitted load {wagon.permitted} kg\n"
+    }
+    :tare(wagon, day, kg) => {
+      check_wagon(@log, wagon)
+      check_is_new(latest_tare(@log, wagon, day), day, kg, "")
+      if rows_of(@log, :weighing, wagon).any(row => row.day >= day) {
+        fail Refused {
+          reason: "the wagon has weighings on or after that date, so record this tare with `correct`",
+        }
+      }
+
+      @log.push(Row { number, kind: :tare, wagon, day, kg })
+      "Recorded entry {number}: wagon {wagon.name}, tare {kg} kg from {date(day)}\n"
+    }
+    :weigh(wagon, day, gross, again) => {
+      check_wagon(@log, wagon)
+      tare = latest_tare(@log, wagon, day) else fail Refused {
+        reason: "the wagon has no tare on or before that date, so record one first",
+      }
+
+      advice = ". If it's a second weighing with the same result, add --again"
+      if not again {
+        for row in reverse rows_of(@log, :weighing, wagon) {
+          check_is_new(row, day, gross.kg, advice)
+        }
+      }
+
+      @log.push(Row { number, kind: :weighing, wagon, day, kg: gross.kg })
+      net = gross.kg - tare.kg
+      "Recorded entry {number}: wagon {wagon.name} on {date(day)}, gross {gross.kg} kg, "
+        + "tare {tare.kg} kg, net {net} kg, {finding(net, wagon)}\n"
+    }
+    :correct(wagon, day, kg, is_dry_run) => {
+      check_wagon(@log, wagon)
+      advice = ". `report` shows any findings that it changed"
+      check_is_new(latest_tare(@log, wagon, day), day, kg, advice)
+      row = Row { number, kind: :tare, wagon, day, kg }
+      shown = effects(@log + [row], row)
+      if not is_dry_run { @log.push(row) }
+      start = if is_dry_run { "Dry run, nothing recorded" } else { "Recorded entry {number}" }
+      "{start}: wagon {wagon.name}, tare corrected to {kg} kg from {date(day)}\n{shown}"
+    }
+    :list(wagon) => {
+      check_wagon(@log, wagon)
+      listing(@log, wagon)
+    }
+    :report(only, after) => {
+      if only is some(wagon) { check_wagon(@log, wagon) }
+      report(@log, only, after else 0)
+    }
+  }
+}
+
+pub fn Model.run(edit self, step: Step) -> CommandResult {
+  stdout = @carry_out(step) catch e {
+    return CommandResult { exit_code: 1, stderr: "wagons: {e.reason}\n" }
+  }
+
+  CommandResult { stdout }
+}
+
+// Runs the real command. Its tables get one space between cells, as the model's have, and the log's
+// own notes on how it was created or recovered are left out.
+pub fn run_step(step: Step) -> CommandResult {
+  outcome = run_command(step.command())
+  CommandResult {
+    exit_code: outcome.exit_code,
+    stdout: outcome.stdout.split('\n').map(line => line.words().list().join(" ")).join("\n"),
+    stderr: outcome.stderr.split('\n').filter(line => not line.starts_with("journal: ")).join("\n"),
+  }
+}
+
+// Between them, these show all that a register holds.
+pub const all_reads: List<Step> = [:list(:a), :list(:b), :list(:c), :report(none, none)]
+
+// Returns all that was printed. Wagons a and b are added first, and c only if a step adds it.
+fn compare_with_model(steps: [Step]) -> Text {
+  var model = Model(), printed = ""
+  for step in [Step.add(:a), :add(:b)] + steps {
+    outcome = run_step(step)
+    expect outcome == model.run(step)
+    printed.add(outcome.stdout + outcome.stderr)
   }
 
   power_loss()
-  expect printed_rows("report") == expected_report(log)
-  for wagon in ModelWagon.all {
-    expect printed_rows("list {wagon.name}") == expected_weighings(log, wagon)
+  for step in all_reads { expect run_step(step) == model.run(step) }
+  printed
+}
+
+// Most of these steps are accepted, and change something.
+pub fn random_step(edit rng: random.Rng) -> Step {
+  wagon: ModelWagon = if rng.below(10) == 0 { :c } else { ModelWagon.all[rng.below(2)] }
+  day = 1 + rng.below(4)
+  match rng.below(20) {
+    0 => :add(wagon)
+    1..=3 => :tare(wagon, day, 20 + rng.below(3))
+    4..=10 => :weigh(wagon, day, Gross.all[rng.below(5)], rng.below(3) == 0)
+    11..=16 => :correct(wagon, day, 20 + rng.below(3), rng.below(4) == 0)
+    17 => :list(wagon)
+    else => :report(
+      if rng.below(2) == 0 { none } else { wagon },
+      if rng.below(3) == 0 { none } else { rng.below(61) },
+    )
   }
 }
 
 test "the command agrees with the model" (steps: List<Step>) {
-  with_tool(() => compare_with_model(steps))
+  with_tool(() => _ = compare_with_model(steps))
 }
 
 test "the command agrees with the model over a long shift" {
   var rng = random.new(each(1, 2, 3)), steps = List<Step>()
-  for _ in 0..120 {
-    kind = Kind.all[rng.below(3)]
-    steps.push(Step {
-      kind,
-      wagon: ModelWagon.all[rng.below(2)],
-      day: 1 + rng.below(4),
-      extra: rng.below(3),
-    })
-  }
+  for _ in 0..240 { steps.push(random_step(edit rng)) }
 
   with_tool(() => {
-    compare_with_model(steps)
-    expect printed_rows("report").size > 10
+    printed = compare_with_model(steps)
+
+    // The shift is only a good test if it reaches these.
+    expect run_step(:report(none, none)).stdout.lines().size > 11
+    for words in ["RAISED", "cleared", "below tare", "net 0 kg", "Dry run", "add --again"] {
+      expect printed.contains(words)
+    }
   })
 }
