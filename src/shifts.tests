@@ -1,0 +1,180 @@
+// Shifts in which one failure follows another, including during the recovery and the retry. Every
+// answer has to be the model's, for the entries that were confirmed and in that order.
+import random
+import server/scenarios { CommandResult, main_host, power_loss, set_disk_fault }
+import ./model { Model, Step, all_reads, random_step, run_step }
+import ./scenes { with_tool }
+
+with scenarios
+
+type FaultKind =
+  | kill  // What the command wrote stays in the cache, and may be lost in a later power cut.
+  | power_cut
+  | one_error
+  | failing_disk  // The command can't take back what it wrote, either.
+
+// It strikes after that many writes, syncs and other changes to the disk. `seed` chooses what a
+// power cut keeps of those that weren't synced.
+type Fault { kind: FaultKind, after: Int, seed: Int }
+
+// Returns none if the command was killed, so that the clerk saw nothing.
+fn run_with_fault(step: Step, fault: Fault) -> CommandResult? {
+  main_host().edit_disk((edit disk) => match fault.kind {
+    :kill => disk.snapshot_at = fault.after
+    :power_cut => disk.power_loss_after = fault.after
+    :one_error => disk.failing_changes = [fault.after]
+    :failing_disk => disk.failing_changes = [fault.after] + List.filled(100, 0)
+  })
+
+  outcome = run_step(step)
+  was_killed = main_host().edit_disk((edit disk) => {
+    is_killed = fault.kind is :kill and disk.snapshot_at < 0
+    if is_killed {
+      disk = disk.at_snapshot()
+      disk.kill_process()
+    }
+
+    disk.snapshot_at = -1
+    disk.power_loss_after = -1
+    disk.failing_changes = []
+    if fault.kind is :power_cut { disk.restart(fault.seed) }
+    is_killed
+  })
+
+  if was_killed { none } else { outcome }
+}
+
+// What the register may hold, going by all that the clerk has been told. There's more than one
+// answer only from when a command is cut off until another shows what became of it.
+type Clerk { possible: List<Model> = [Model()], exit_codes: List<Int?> = [] }
+
+fn Clerk.observe(edit self, step: Step, seen: CommandResult?) {
+  var still_possible = List<Model>()
+  for before in @possible {
+    var after = copy before
+    expected = after.run(step)
+    match seen?.exit_code {
+      none | some(4) => {
+        still_possible.push_unique(before)
+        still_possible.push_unique(after)
+      }
+      some(3) => still_possible.push_unique(before)
+      else => if seen == expected { still_possible.push_unique(after) }
+    }
+  }
+
+  if seen is some(outcome) and outcome.exit_code != 0 { expect outcome.stdout == "" }
+  expect not still_possible.is_empty()
+  @possible = still_possible
+  @exit_codes.push(seen?.exit_code)
+}
+
+fn Clerk.got_answer(self) -> Bool { @exit_codes.last() is some(some(0 | 1)) }
+
+// With no fault, a command has to be carried out, or refused by the rules.
+fn Clerk.run(edit self, step: Step) {
+  outcome = run_step(step)
+  expect outcome.exit_code is 0 | 1
+  @observe(step, outcome)
+}
+
+fn Clerk.run_with(edit self, step: Step, fault: Fault) {
+  @observe(step, run_with_fault(step, fault))
+}
+
+// Whatever the register shows now, it has to show after a power cut too.
+fn Clerk.check_register(edit self) {
+  for step in all_reads { @run(step) }
+  expect @possible.size == 1
+  power_loss()
+  for step in all_reads { @run(step) }
+}
+
+fn start_shift() -> Clerk {
+  var clerk = Clerk {}
+  for step in [Step.add(:a), :add(:b), :tare(:a, 1, 21), :weigh(:a, 2, :low, false)] {
+    clerk.run(step)
+  }
+
+  clerk
+}
+
+// A fault that comes this late misses the command, so these cover each point in it. The test checks
+// that they still do.
+const changes_to_record = 9
+const changes_to_recover = 26
+
+test "a second failure, anywhere in the recovery or the retry, loses and repeats nothing" {
+  first = Fault {
+    kind: each(:kill, :power_cut, :failing_disk),
+    after: each(0..=changes_to_record),
+    seed: 1,
+  }
+
+  second = Fault { kind: each(FaultKind.all), after: each(0..=changes_to_recover), seed: 2 }
+  with_tool(() => {
+    var clerk = start_shift()
+    step = Step.correct(:a, 2, 20, false)
+    clerk.run_with(step, first)
+    if first.after == changes_to_record { expect clerk.got_answer() }
+    clerk.run_with(step, second)
+    if second.after == changes_to_recover { expect clerk.got_answer() }
+    clerk.run(step)
+    clerk.check_register()
+  })
+}
+
+test "through a shift of failures, the register has what was confirmed, in that order" (seed: u32) {
+  var rng = random.new(seed)
+  with_tool(() => {
+    var clerk = start_shift(), step = random_step(edit rng)
+    for _ in 0..40 {
+      // After a failure, the clerk usually tries again, but may go on to something else.
+      if clerk.got_answer() or rng.below(3) == 0 { step = random_step(edit rng) }
+
+      if rng.below(4) == 0 {
+        clerk.run(step)
+      } else {
+        after = rng.below(if rng.below(2) == 0 { changes_to_record } else { changes_to_recover })
+        clerk.run_with(step, Fault {
+          kind: FaultKind.all[rng.below(4)],
+          after,
+          seed: rng.below(100),
+        })
+      }
+    }
+
+    clerk.check_register()
+  })
+}
+
+test "with a full disk after a crash, nothing unsafe is confirmed, or shown without a warning" {
+  crash = Fault { kind: :kill, after: each(0..changes_to_record), seed: 0 }
+  with_tool(() => {
+    var clerk = start_shift()
+    step = Step.correct(:a, 2, 20, false)
+    clerk.run_with(step, crash)
+    set_disk_fault(:full, optional: true)
+
+    shown = run_step(:list(:a))
+    expect shown.exit_code == 0
+    expect clerk.possible.any(model => {
+      var same = copy model
+      same.run(:list(:a)).stdout == shown.stdout
+    })
+
+    retry = run_step(step)
+    if shown.stderr.contains("may not be safe") {
+      expect retry.exit_code == 3
+    } else {
+      clerk.observe(:list(:a), shown)
+    }
+
+    clerk.observe(step, retry)
+
+    power_loss()
+    set_disk_fault(:ok, optional: true)
+    clerk.run(step)
+    clerk.check_register()
+  })
+}
