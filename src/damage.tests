@@ -1,0 +1,102 @@
+// What a register shows once its log has been cut short or altered, at each of its bytes.
+import server/scenarios { power_loss, read_file_bytes, remove_file, write_file }
+import ./model { Model, Step, all_reads, run_step }
+import ./scenes { with_tool }
+
+with scenarios
+
+const log_path = "register/entries.0"
+const max_log_size = 240
+
+const entries: List<Step> = [
+  :add(:a),
+  :tare(:a, 1, 21),
+  :weigh(:a, 2, :low, false),
+  :correct(:a, 2, 20, false),
+  :weigh(:a, 3, :high, false),
+]
+
+// The file has zeros after its contents, as room for more.
+fn read_log() -> List<u8> {
+  log = read_file_bytes(log_path) else panic("the log is missing")
+  copy log[..(log.find_last_where(byte => byte != 0) else -1) + 1]
+}
+
+// Returns where each entry ends. The log's last line is a marker, which the next entry replaces.
+fn record_entries() -> List<Int> {
+  ends = entries.map(step => {
+    expect run_step(step).exit_code == 0
+    log = read_log()
+    log[..log.size - 1].find_last('\n') else panic("the marker is missing")
+  })
+
+  expect read_log().size <= max_log_size
+  ends
+}
+
+// Returns how many entries the register has, or none if it's reported as damaged. They have to be
+// the first ones, and the register has to go on from there.
+fn surviving_entries() -> Int? {
+  log = read_file_bytes(log_path) else []
+  shown = all_reads.map(step => run_step(step))
+  added = run_step(:add(:b))
+  if added.exit_code == 3 {
+    for outcome in shown + [added] {
+      expect outcome.exit_code == 3 and outcome.stdout == ""
+      expect outcome.stderr.contains("restore a backup")
+    }
+
+    expect (read_file_bytes(log_path) else []) == log
+    return none
+  }
+
+  count = added.stdout.words().get(2)?.trim_suffix(":").to_int().map(number => number - 1)
+    else panic("no entry was recorded")
+  var model = Model()
+  for step in entries[..count] { _ = model.run(step) }
+  expect shown == all_reads.map(step => model.run(step))
+  expect added == model.run(:add(:b))
+
+  power_loss()
+  for step in all_reads { expect run_step(step) == model.run(step) }
+  count
+}
+
+test "a log that's cut short keeps every entry before the cut, and can be added to" {
+  size = each(0..=max_log_size)
+  with_tool(() => {
+    ends = record_entries()
+    write_file(log_path, read_log().first_items(size))
+    if surviving_entries() is some(count) {
+      expect count == ends.count(end => end <= size)
+    } else {
+      expect size < ends[0]
+    }
+  })
+}
+
+test "an altered byte is reported, or else loses at most the last entry" {
+  at = each(0..max_log_size)
+  had_power_cut = each(false, true)
+  with_tool(() => {
+    ends = record_entries()
+    if had_power_cut { power_loss() }
+    var log = read_file_bytes(log_path) else panic("the log is missing")
+    log[at] ^= 1
+    write_file(log_path, log)
+    if surviving_entries() is some(count) {
+      // This looks like a write that the power cut interrupted.
+      may_lose_last = had_power_cut and at >= ends[entries.size - 2]
+      expect count == entries.size or (may_lose_last and count == entries.size - 1)
+    }
+  })
+}
+
+test "a log that's emptied or removed isn't taken for a new register" {
+  is_removed = each(false, true)
+  with_tool(() => {
+    _ = record_entries()
+    if is_removed { remove_file(log_path) } else { write_file(log_path, []) }
+    expect surviving_entries() is none
+  })
+}
