@@ -43,7 +43,7 @@ fn surviving_entries() -> Int? {
   if added.exit_code == 3 {
     for outcome in shown + [added] {
       expect outcome.exit_code == 3 and outcome.stdout == ""
-      expect outcome.stderr.contains("restore a backup")
+      expect outcome.stderr.contains("is damaged. Keep its files as they are")
     }
 
     expect (read_file_bytes(log_path) else []) == log

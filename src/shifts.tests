@@ -167,6 +167,9 @@ test "with a full disk after a crash, nothing unsafe is confirmed, or shown with
     if shown.stderr.contains("may not be safe") {
       expect retry.exit_code == 3
     } else {
+      // A killed command's entry is only made safe by copying the log, and there's no room for
+      // that.
+      expect not shown.stdout.contains("OVERLOAD")
       clerk.observe(:list(:a), shown)
     }
 

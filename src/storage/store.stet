@@ -12,7 +12,7 @@ import rules/tares { EntryNumber, Kilograms }
 import rules/wagon { Recomputed, is_recomputed_from }
 import server/wal
 
-// Nothing else can write to the log or change a register, so their claims cover every entry.
+// Only these functions write to the log or apply an entry, so their claims cover every entry.
 claim never uses wal.BlockingLog.append except [Store.record]
 claim never uses Register.apply except [Store.record, replay]
 
