@@ -30,3 +30,6 @@
 - Every weight, and the permitted load, is at least 1 kg.
 - A tare or a correction counts as a repeat only while the earlier one is still the tare for that
   date, so going back to a tare that was replaced is a new entry.
+- A dry run of a repeated correction is refused, as the correction itself would be.
+- Recovering from a crash can need room for a copy of the log. Until there is, nothing can be
+  recorded, and `list` and `report` warn that the last entry may not be safe yet.

@@ -72,18 +72,39 @@ For the register in memory, after any sequence of entries:
   has an overload finding exactly when its net load exceeds the permitted load.
 - A correction touches no weighing from before its date, and no other wagon. No entry loses a
   weighing, or alters its date or gross weight. A plain tare changes no weighing at all.
-- A correction adds to the report every finding that it changed, and no other. Nothing already in
-  the report is altered.
+- A correction adds to the report every finding that it changed, once, and no other. Nothing already
+  in the report is altered. It goes by correction, then by the weighing's date, then by its entry.
+- An entry counts as a repeat exactly when the wagon has a weighing, or a tare that hasn't been
+  replaced, with the same date and weight. So an entry that's made twice in a row is noticed, and a
+  correction that's turned away as a repeat would have changed no net load.
 
-For the step that records an entry:
+For a command, from when its arguments have been read until it has the text to print:
+- It records at most one entry, with the figures that it was given, and succeeds only once the log
+  has confirmed that. A dry run, `list` and `report` record none, and nor does a repeat without
+  `--again`.
 - It logs the entry only if the rules accept it, in a form that reads back the same, and changes
   the register in memory only once the log has confirmed it.
+- What `correct` shows, with or without `--dry-run`, is made from exactly the weighings that the
+  correction recomputes, as they are before and after it. Counting them and laying them out is only
+  tested.
+- Each record that the log hands back on opening is applied once, as it was saved, or is rejected.
+  That the log hands back the right ones, in order, is only tested here.
+
+The proofs are about calls that return, so they don't cover running out of memory.
+
+## What's checked as it runs
+A correction is committed only if no entry has been recorded since it was worked out. A finding is
+checked against the permitted load again as it's printed.
 
 ## What's only tested
 - **Surviving a crash.** Each command that records is tried with kills, power cuts and disk failures
-  at its file operations, on a simulated disk. This relies on a real disk keeping what it syncs.
+  at its file operations, on a simulated disk. A correction is also tried with a second failure at
+  each write of the recovery and the retry, and random shifts have failure after failure. This
+  relies on a real disk keeping what it syncs.
 - **Damage** to an entry is reported, and stops every command. But damage to the very last entry, or
   a file that was cut short, can look like a write that a power cut interrupted. The register then
-  opens without those entries, so keep backups.
-- Commands that overlap, refusing repeats, dry runs, the command line and all that's printed. The
-  listed weighings and the report are compared with a slow model of the spec.
+  opens without those entries, perhaps with no message, so keep backups. A small log is cut and
+  altered at each of its bytes, to see that what's left is the entries before that point.
+- **The command line and all that's printed,** including the reason for a refusal and which lines
+  `report WAGON` and `--after` pick. Every command is compared with a slow model of the spec.
+- **Commands that overlap.**
