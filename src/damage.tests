@@ -100,3 +100,13 @@ test "a log that's emptied or removed isn't taken for a new register" {
     expect surviving_entries() is none
   })
 }
+
+test "an overload doesn't vanish unnoticed when the log loses the correction that raised it" {
+  with_tool(() => {
+    ends = record_entries()
+    expect run_step(:report(none, none)).stdout.contains("RAISED")
+    write_file(log_path, read_log().first_items(ends[2]))
+    outcome = run_step(:report(none, none))
+    expect outcome.stdout == "" and outcome.exit_code == 3
+  })
+}
