@@ -110,3 +110,33 @@ test "an overload doesn't vanish unnoticed when the log loses the correction tha
     expect outcome.stdout == "" and outcome.exit_code == 3
   })
 }
+
+type Harm = cut | zeroed_from | altered
+
+test "whatever is done to the log, the register has every confirmed entry or can't be used" {
+  harm = each(Harm.all)
+  at = each(0..max_log_size)
+  had_power_cut = each(false, true)
+  with_tool(() => {
+    _ = record_entries()
+    if had_power_cut { power_loss() }
+    var log = read_file_bytes(log_path) else panic("the log is missing")
+    match harm {
+      :cut => log.truncate(at)
+      :zeroed_from => for edit byte in log[at..] { byte = 0 }
+      :altered => log[at] ^= 1
+    }
+
+    write_file(log_path, log)
+
+    var model = Model()
+    for step in entries { _ = model.run(step) }
+    steps = all_reads + [:add(:b)]
+    outcomes = steps.map(step => run_step(step))
+    if outcomes[0].exit_code == 3 {
+      expect outcomes.all(outcome => outcome.exit_code == 3 and outcome.stdout == "")
+    } else {
+      expect outcomes == steps.map(step => model.run(step))
+    }
+  })
+}
