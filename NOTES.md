@@ -20,7 +20,8 @@
 3. A correction recomputes every weighing of its wagon on or after its date, and touches no other.
 4. No finding changes unnoticed: the report has every finding that changed, and nothing else.
 5. After a crash, the register holds exactly what was confirmed, in the order it was confirmed.
-6. An entry that's refused or cancelled leaves no trace, and no entry can stop the register opening.
+6. A confirmed entry is never lost in silence, and a crash never makes the register report a loss.
+7. An entry that's refused or cancelled leaves no trace, and no entry can stop the register opening.
 
 ## Other rules
 - A correction may be dated before the wagon's first tare, or after its last weighing.
@@ -31,5 +32,7 @@
 - A tare or a correction counts as a repeat only while the earlier one is still the tare for that
   date, so going back to a tare that was replaced is a new entry.
 - A dry run of a repeated correction is refused, as the correction itself would be.
+- If the count of entries is damaged or can't be saved, the command warns and carries on. A register
+  with no count gets one from its next command.
 - Recovering from a crash can need room for a copy of the log. Until there is, nothing can be
   recorded, and `list` and `report` warn that the last entry may not be safe yet.

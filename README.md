@@ -46,8 +46,11 @@ Dates are YYYY-MM-DD, and weights are whole kilograms.
   and nothing is added. For the same reason, a real second weighing with the same wagon, date and
   weight needs `--again`. That turns the check off, so look at `list` before you repeat one of those.
 - **The files** are in ./register, or the folder given by `--register`. The first `add` creates them,
-  for that user's account alone. Commands that run at once take turns. To make a backup, copy the
-  whole folder while no command is running.
+  and only that user's account can read the entries. Commands that run at once take turns. To make
+  a backup, copy the whole folder while no command is running.
+- **If entries are lost,** as when a file is cut short, every command stops and says how many are
+  left. Restore a backup. Or remove the file `confirmed`, which counts them, and enter the lost ones
+  again.
 
 | Exit code | Meaning |
 |-|-|
@@ -93,18 +96,18 @@ For a command, from when its arguments have been read until it has the text to p
 The proofs are about calls that return, so they don't cover running out of memory.
 
 ## What's checked as it runs
-A correction is committed only if no entry has been recorded since it was worked out. A finding is
-checked against the permitted load again as it's printed.
+The register opens only if it has at least as many entries as were last counted. A correction is
+committed only if no entry has been recorded since it was worked out. A finding is checked against
+the permitted load again as it's printed.
 
 ## What's only tested
 - **Surviving a crash.** Each command that records is tried with kills, power cuts and disk failures
   at its file operations, on a simulated disk. A correction is also tried with a second failure at
   each write of the recovery and the retry, and random shifts have failure after failure. This
   relies on a real disk keeping what it syncs.
-- **Damage** to an entry is reported, and stops every command. But damage to the very last entry, or
-  a file that was cut short, can look like a write that a power cut interrupted. The register then
-  opens without those entries, perhaps with no message, so keep backups. A small log is cut and
-  altered at each of its bytes, to see that what's left is the entries before that point.
+- **Damage** to an entry, or its loss, is reported and stops every command. A small log is cut, zeroed
+  and altered at each of its bytes. A loss goes unnoticed if the count of entries is lost or put back
+  along with them, as it is when an older backup is restored.
 - **The command line and all that's printed,** including the reason for a refusal and which lines
   `report WAGON` and `--after` pick. Every command is compared with a slow model of the spec.
 - **Commands that overlap.**

@@ -1,11 +1,12 @@
 // What a register shows once its log has been cut short or altered, at each of its bytes.
-import server/scenarios { power_loss, read_file_bytes, remove_file, write_file }
+import server/scenarios { CommandResult, power_loss, read_file_bytes, remove_file, write_file }
 import ./model { Model, Step, all_reads, run_step }
 import ./scenes { with_tool }
 
 with scenarios
 
 const log_path = "register/entries.0"
+const count_path = "register/confirmed"
 const max_log_size = 240
 
 const entries: List<Step> = [
@@ -34,14 +35,25 @@ fn record_entries() -> List<Int> {
   ends
 }
 
+fn entries_lost(left: Int) -> CommandResult {
+  CommandResult {
+    exit_code: 3,
+    stderr: "wagons: the register in \"register\" has only {left} of its {entries.size} entries. "
+      + "Restore a backup, or remove its file \"confirmed\" to go on without the rest\n",
+  }
+}
+
 // Returns how many entries the register has, or none if it's reported as damaged. They have to be
-// the first ones, and the register has to go on from there.
+// the first ones. If any are lost the clerk has to be told, and be able to go on from there.
 fn surviving_entries() -> Int? {
   log = read_file_bytes(log_path) else []
+  first = run_step(:report(none, none))
+  if first.stderr.contains("to go on without") { remove_file(count_path) }
+
   shown = all_reads.map(step => run_step(step))
   added = run_step(:add(:b))
   if added.exit_code == 3 {
-    for outcome in shown + [added] {
+    for outcome in [first] + shown + [added] {
       expect outcome.exit_code == 3 and outcome.stdout == ""
       expect outcome.stderr.contains("is damaged. Keep its files as they are")
     }
@@ -54,6 +66,8 @@ fn surviving_entries() -> Int? {
     else panic("no entry was recorded")
   var model = Model()
   for step in entries[..count] { _ = model.run(step) }
+  expect first
+    == if count < entries.size { entries_lost(count) } else { model.run(:report(none, none)) }
   expect shown == all_reads.map(step => model.run(step))
   expect added == model.run(:add(:b))
 
@@ -75,7 +89,7 @@ test "a log that's cut short keeps every entry before the cut, and can be added 
   })
 }
 
-test "an altered byte is reported, or else loses at most the last entry" {
+test "an altered byte is reported, as damage or as the loss of the last entry" {
   at = each(0..max_log_size)
   had_power_cut = each(false, true)
   with_tool(() => {
@@ -108,6 +122,41 @@ test "an overload doesn't vanish unnoticed when the log loses the correction tha
     write_file(log_path, read_log().first_items(ends[2]))
     outcome = run_step(:report(none, none))
     expect outcome.stdout == "" and outcome.exit_code == 3
+  })
+}
+
+test "any command brings a count that's missing or behind up to date" {
+  count = each("", "4\n")
+  step = each(Step.list(:a), :report(none, none), :correct(:a, 1, 22, true), entries[4])
+  with_tool(() => {
+    ends = record_entries()
+    if count == "" { remove_file(count_path) } else { write_file(count_path, count) }
+    expect run_step(step).exit_code == if step == entries[4] { 1 } else { 0 }
+    power_loss()
+    write_file(log_path, read_log().first_items(ends[3]))
+    expect run_step(:list(:a)) == entries_lost(4)
+  })
+}
+
+test "a damaged count gets a warning, and is replaced" {
+  with_tool(() => {
+    _ = record_entries()
+    before = run_step(:list(:a))
+    write_file(count_path, each("", "five\n"))
+    expect run_step(:list(:a)) == CommandResult {
+      stdout: before.stdout,
+      stderr: "warning: the count of entries is damaged, so the log can't be checked against it\n",
+    }
+
+    expect run_step(:list(:a)) == before
+  })
+}
+
+test "a register that has lost both of its log's files isn't started afresh" {
+  with_tool(() => {
+    _ = record_entries()
+    for path in [log_path, "register/entries.1"] { remove_file(path) }
+    expect run_step(:add(:a)) == entries_lost(0)
   })
 }
 

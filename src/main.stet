@@ -215,6 +215,11 @@ fn report_store_error(problem: StoreError, folder: Str) -> u8 {
       :storage_failed,
       "the register in \"{folder}\" is damaged. Keep its files as they are, and restore a backup",
     )
+    :entries_lost(left, confirmed) => stop(
+      :storage_failed,
+      "the register in \"{folder}\" has only {left} of its {confirmed} entries. Restore a backup, "
+        + "or remove its file \"{store.count_name}\" to go on without the rest",
+    )
     :cannot_open(cause) => stop(:storage_failed, "the register can't be opened: {cause}")
     :not_saved(cause) => stop(:storage_failed, "nothing was recorded: {cause}")
     :maybe_saved(cause) => stop(

@@ -17,6 +17,13 @@ type FaultKind =
 // power cut keeps of those that weren't synced.
 type Fault { kind: FaultKind, after: Int, seed: Int }
 
+// A fault may strike as the count is saved, which changes nothing else in the answer.
+fn without_count_warning(outcome: CommandResult) -> CommandResult {
+  warning = "warning: the count of entries can't be saved"
+  lines = outcome.stderr.split('\n').filter(line => not line.starts_with(warning))
+  CommandResult { ..outcome, stderr: lines.join("\n") }
+}
+
 // Returns none if the command was killed, so that the clerk saw nothing.
 fn run_with_fault(step: Step, fault: Fault) -> CommandResult? {
   main_host().edit_disk((edit disk) => match fault.kind {
@@ -41,7 +48,7 @@ fn run_with_fault(step: Step, fault: Fault) -> CommandResult? {
     is_killed
   })
 
-  if was_killed { none } else { outcome }
+  if was_killed { none } else { without_count_warning(outcome) }
 }
 
 // What the register may hold, going by all that the clerk has been told. There's more than one
@@ -101,8 +108,11 @@ fn start_shift() -> Clerk {
 
 // A fault that comes this late misses the command, so these cover each point in it. The test checks
 // that they still do.
-const changes_to_record = 9
-const changes_to_recover = 26
+const changes_to_record = 15
+const changes_to_recover = 32
+
+// After this many, the entry is safe in the log, and only the count is left to save.
+const changes_to_log = 9
 
 test "a second failure, anywhere in the recovery or the retry, loses and repeats nothing" {
   first = Fault {
@@ -167,13 +177,13 @@ test "with a full disk after a crash, nothing unsafe is confirmed, or shown with
     if shown.stderr.contains("may not be safe") {
       expect retry.exit_code == 3
     } else {
-      // A killed command's entry is only made safe by copying the log, and there's no room for
+      // An entry that wasn't safe yet is only made so by copying the log, and there's no room for
       // that.
-      expect not shown.stdout.contains("OVERLOAD")
-      clerk.observe(:list(:a), shown)
+      expect shown.stdout.contains("OVERLOAD") == (crash.after >= changes_to_log)
+      clerk.observe(:list(:a), without_count_warning(shown))
     }
 
-    clerk.observe(step, retry)
+    clerk.observe(step, without_count_warning(retry))
 
     power_loss()
     set_disk_fault(:ok, optional: true)

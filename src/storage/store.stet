@@ -2,6 +2,10 @@
 //
 // The log has no checkpoints. The register holds every entry that was ever recorded, so a snapshot
 // would be no smaller than the log.
+//
+// A log that has lost its end looks just like a shorter one, so a second file counts the entries.
+// That count is saved only once they're safe in the log. A crash can leave it too low, and the next
+// run puts that right, but it's too high only if entries were lost.
 pub module
 
 import bytes
@@ -17,17 +21,19 @@ claim never uses wal.BlockingLog.append except [Store.record]
 claim never uses Register.apply except [Store.record, replay]
 
 const log_name = "entries"
+pub const count_name = "confirmed"
 
 // The cases that hold a text have the cause, in words for the user.
 pub type StoreError =
   | no_register
   | damaged
+  | entries_lost(left: Int, confirmed: Int)
   | cannot_open(Text)
   | not_saved(Text)
   | maybe_saved(Text)  // The entry couldn't be saved or taken back, so the next run may find it.
 
 // An open register. No other run can use its folder meanwhile.
-pub unique type Store { pub readonly register: Register, log: wal.BlockingLog }
+pub unique type Store { pub readonly register: Register, log: wal.BlockingLog, saved_count: Int }
 
 // Makes an empty register in the folder, unless it has one.
 pub fn create(folder: Path) {
@@ -43,12 +49,14 @@ pub fn read(folder: Path) -> Register {
   _lock = wait_for_turn(folder)
 
   // `wal.read` wouldn't do, since it can show an entry that a killed run wrote and never synced.
-  Store { register, log } = open(folder)
-  if not log.is_ok() {
+  var store = open(folder)
+  if store.log.is_ok() {
+    store.save_count(folder)
+  } else {
     Log.line("warning: the disk is full or failing, and the last entry may not be safe on it yet")
   }
 
-  register
+  take store.register
 }
 
 // Opens the register for `work` to record entries in. Print the result afterward, so that a slow
@@ -60,8 +68,11 @@ pub fn change<R, E>(folder: Path, work: fn(edit Store) -> R fails E) -> R {
 
   // Otherwise `work` might tell the clerk that an entry is there, and a power cut then lose it.
   if not store.log.repair() { fail StoreError.cannot_open("the disk is full or failing") }
+  store.save_count(folder)
 
-  work(edit store)
+  outcome = work(edit store)
+  store.save_count(folder)
+  outcome
 }
 
 // Opening a log would create it, which a mistyped folder mustn't do. A log is these two files.
@@ -77,13 +88,48 @@ fn wait_for_turn(folder: Path) -> io.Lock {
 }
 
 fn open(folder: Path) -> Store {
+  // A register never opens with fewer entries than were counted.
+  claim if succeeds {
+    read_count returned result.saved_count and result.register.entry_count >= result.saved_count
+  }
+
+  saved_count = read_count(folder)
   var register = Register.new()
   log = wal.open_blocking(folder, log_name, record => replay(edit register, record)) catch e {
     if e.cause is :damaged { fail StoreError.damaged }
     fail StoreError.cannot_open(e.operator_message())
   }
 
-  Store { register, log }
+  if register.entry_count < saved_count {
+    fail StoreError.entries_lost(register.entry_count, saved_count)
+  }
+
+  Store { register, log, saved_count }
+}
+
+// There's no file before the first entry, or if it was removed so as to go on without lost ones.
+fn read_count(folder: Path) -> Int {
+  saved = io.read("{folder}/{count_name}") catch e {
+    if e.reason is :missing { return 0 }
+    fail StoreError.cannot_open("{e}")
+  }
+
+  saved.trim().to_int() else {
+    Log.line("warning: the count of entries is damaged, so the log can't be checked against it")
+    0
+  }
+}
+
+// Call this only while every entry is safe in the log. They stay so if it fails, so it just warns.
+fn Store.save_count(edit self, folder: Path) {
+  count = @register.entry_count
+  if count == @saved_count { return }
+  io.save("{folder}/{count_name}", "{count}\n") catch e {
+    Log.line("warning: the count of entries can't be saved, so losing the last may go unseen: {e}")
+    return
+  }
+
+  @saved_count = count
 }
 
 fn replay(edit register: Register, record: [u8]) -> Bool {
