@@ -191,3 +191,15 @@ test "with a full disk after a crash, nothing unsafe is confirmed, or shown with
     clerk.check_register()
   })
 }
+
+test "a clerk isn't told just to run a weighing with --again a second time" {
+  with_tool(() => {
+    _ = start_shift()
+    step = Step.weigh(:a, 2, :low, true)
+    outcome = run_with_fault(step, Fault { kind: :failing_disk, after: 5, seed: 0 })
+      else panic("it wasn't killed")
+    expect outcome.exit_code == 4
+    if outcome.stderr.contains("so run the command again") { _ = run_step(step) }
+    expect run_step(:list(:a)).stdout.count("2026-03-02 31") == 2
+  })
+}
