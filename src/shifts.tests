@@ -203,3 +203,36 @@ test "a clerk isn't told just to run a weighing with --again a second time" {
     expect run_step(:list(:a)).stdout.count("2026-03-02 31") == 2
   })
 }
+
+const each_recording: List<Step> = [
+  :add(:c),
+  :tare(:a, 3, 22),
+  :weigh(:a, 2, :high, false),
+  :weigh(:a, 2, :high, true),
+  :weigh(:a, 2, :low, true),
+  :correct(:a, 2, 20, false),
+]
+
+test "a clerk who does as a failed command says ends up with its entry just once" {
+  step = each(each_recording)
+  fault = Fault { kind: each(:one_error, :failing_disk), after: each(0..=changes_to_log), seed: 0 }
+  with_tool(() => {
+    var model = copy start_shift().possible[0]
+    before = model.run(:list(:a))
+    _ = model.run(step)
+
+    outcome = run_with_fault(step, fault) else panic("it wasn't killed")
+    runs_again = if outcome.exit_code != 4 {
+      outcome.exit_code == 3
+    } else if outcome.stderr.contains("so run the command again") {
+      true
+    } else {
+      expect outcome.stderr.contains("only if `list` doesn't show it")
+      run_step(:list(:a)) == before
+    }
+
+    if runs_again { _ = run_step(step) }
+    power_loss()
+    for read in all_reads { expect run_step(read) == model.run(read) }
+  })
+}
