@@ -58,7 +58,7 @@ Dates are YYYY-MM-DD, and weights are whole kilograms.
 | 1 | Refused, and nothing was recorded. |
 | 2 | A mistake in the command line. |
 | 3 | The register is missing, damaged or can't be written, and nothing was recorded. |
-| 4 | The disk failed, and the entry may have been recorded. Run the command again. |
+| 4 | The disk failed, and the entry may have been recorded. Do as after a crash, above. |
 | 5 | Done, but the output couldn't be printed. |
 
 Every command replays the whole register. With a million weighings, that takes about 0.6 s and

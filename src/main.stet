@@ -207,7 +207,17 @@ fn explain_repeat(repeat: Repeat) -> Text {
   "that's already recorded, as entry {repeat.earlier}{advice}"
 }
 
-fn report_store_error(problem: StoreError, folder: Str) -> u8 {
+// --again turns off the check that makes it safe to run a command twice.
+fn retry_advice(command: Command) -> Str {
+  if command is :weigh(_, _, _, options) and options.again {
+    "once the disk works, run the command again only if `list` doesn't show it"
+  } else {
+    "run the command again to be sure"
+  }
+}
+
+fn report_store_error(problem: StoreError, options: Options) -> u8 {
+  folder = options.register?.text() else "register"
   match problem {
     :no_register =>
       stop(:storage_failed, "there's no register in \"{folder}\". Adding a wagon starts one")
@@ -224,7 +234,7 @@ fn report_store_error(problem: StoreError, folder: Str) -> u8 {
     :not_saved(cause) => stop(:storage_failed, "nothing was recorded: {cause}")
     :maybe_saved(cause) => stop(
       :outcome_unknown,
-      "the entry may have been recorded, so run the command again to be sure: {cause}",
+      "the entry may have been recorded, so {retry_advice(options.command)}: {cause}",
     )
   }
 }
@@ -236,7 +246,7 @@ fn main() -> u8 {
     return match e {
       Refusal(refusal) => stop(:refused, explain(refusal))
       Repeat(repeat) => stop(:refused, explain_repeat(repeat))
-      StoreError(problem) => report_store_error(problem, options.register?.text() else "register")
+      StoreError(problem) => report_store_error(problem, options)
     }
   }
 
