@@ -167,3 +167,15 @@ test "a second weighing with the same result, or a return to an old tare, can be
     expect succeed("list A").contains("    6  2026-03-01  19900  replaced by entry 7\n")
   })
 }
+
+test "a wagon can't be added under an id with any kind of space at either end" {
+  space = each(" ", "\u{a0}", "\u{2007}", "\u{2009}", "\u{202f}", "\u{3000}")
+  with_yard(() => {
+    for id in ["A{space}", "{space}A", "{space}"] {
+      outcome = run_command("add '{id}' 50000")
+      expect outcome.exit_code == 2 and outcome.stderr.contains("no space at either end")
+    }
+
+    expect succeed("add '31{space}80' 50000").starts_with("Recorded entry 5:")
+  })
+}
