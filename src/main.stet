@@ -5,6 +5,7 @@ import cli
 import io
 import system
 import time { Date }
+import unicode
 import rules/entries { Entry, Reading, WagonId }
 import rules/register { Refusal, Register }
 import rules/tares { EntryNumber, Kilograms }
@@ -20,7 +21,7 @@ data Options {
 
 type Command =
   // add a wagon, with its permitted load
-  | add(wagon: WagonId, permitted_kg: Kilograms)
+  | add(wagon: NewWagonId, permitted_kg: Kilograms)
   // record a tare that's dated after all of the wagon's weighings
   | tare(wagon: WagonId, date: Date, tare_kg: Kilograms)
   // record a gross weighing
@@ -31,6 +32,10 @@ type Command =
   | list(wagon: WagonId)
   // print the findings that corrections have changed, for one wagon or for all
   | report(wagon: WagonId?, ReportOptions)
+
+// A WagonId only rules out ASCII spaces at its ends. It can't be made stricter, since a register
+// that has saved one with another kind of space would no longer open.
+type NewWagonId = WagonId where it == unicode.trim(it), "has to have no space at either end"
 
 data WeighOptions {
   again: Bool,  // record it even if the wagon has a weighing with the same date and weight

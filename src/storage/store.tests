@@ -54,6 +54,12 @@ test "a record that isn't a valid entry is reported, and not skipped" {
   expect read("yard") fails StoreError.damaged
 }
 
+test "a saved wagon whose id ends with a no-break space doesn't stop the register opening" {
+  set_up_yard()
+  change("yard", (edit store) => store.add_wagon("A\u{a0}", 1))
+  expect read("yard").wagons.keys() == ["A", "A\u{a0}"]
+}
+
 test "a correction takes effect when it's committed, and not if it's cancelled" {
   set_up_yard()
   is_committed = each(true, false)
