@@ -45,6 +45,9 @@ pub fn create(folder: Path) {
 
 // Returns the register as it is now, and leaves it free for other runs.
 pub fn read(folder: Path) -> Register {
+  // Counting an entry that a power cut could still take would lock the yard out of its register.
+  claim before Store.save_count(_, _) { wal.BlockingLog.is_ok returned true }
+
   if not has_log(folder) { fail StoreError.no_register }
   _lock = wait_for_turn(folder)
 
@@ -62,6 +65,8 @@ pub fn read(folder: Path) -> Register {
 // Opens the register for `work` to record entries in. Print the result afterward, so that a slow
 // reader doesn't keep other runs waiting.
 pub fn change<R, E>(folder: Path, work: fn(edit Store) -> R fails E) -> R {
+  claim before Store.save_count(_, _) { wal.BlockingLog.repair returned true }
+
   if not has_log(folder) { fail StoreError.no_register }
   _lock = wait_for_turn(folder)
   var store = open(folder)
