@@ -60,9 +60,10 @@ Dates are YYYY-MM-DD, and weights are whole kilograms.
 | 3 | The register is missing, damaged or can't be written, and nothing was recorded. |
 | 4 | The disk failed, and the entry may have been recorded. Do as after a crash, above. |
 | 5 | Done, but the output couldn't be printed. |
+| 141 | Done, but the output went to a pipe that was closed. |
 
 Every command replays the whole register. With a million weighings, that takes about 0.6 s and
-110 MB of memory.
+110 MB of memory. If they were entered newest first, with many corrections, it takes about 6 s.
 
 ## The code
 src/rules has the tare rules, and does no I/O. src/storage keeps the entries in a write-ahead log.
@@ -90,8 +91,8 @@ For a command, from when its arguments have been read until it has the text to p
 - What `correct` shows, with or without `--dry-run`, is made from exactly the weighings that the
   correction recomputes, as they are before and after it. Counting them and laying them out is only
   tested.
-- Each record that the log hands back on opening is applied once, as it was saved, or is rejected.
-  That the log hands back the right ones, in order, is only tested here.
+- Replaying a saved entry applies it just as it was saved, unless the rules reject it. That opening
+  the register replays every entry once and in order, and stops at a rejected one, is only tested.
 
 The proofs are about calls that return, so they don't cover running out of memory.
 
