@@ -6,7 +6,7 @@ import io
 import system
 import time { Date }
 import unicode
-import rules/entries { Entry, Reading, WagonId }
+import rules/entries { Entry, Reading, Reason, WagonId, Withdrawal }
 import rules/register { Refusal, Register }
 import rules/tares { EntryNumber, Kilograms }
 import storage/store { Store, StoreError }
@@ -28,14 +28,18 @@ type Command =
   | weigh(wagon: WagonId, date: Date, gross_kg: Kilograms, WeighOptions)
   // record a late tare, and recompute the weighings from its date on
   | correct(wagon: WagonId, date: Date, tare_kg: Kilograms, CorrectOptions)
+  // take back one of a wagon's weighings
+  | withdraw(wagon: WagonId, entry: Target, reason: Reason)
   // list a wagon's tares and weighings, with net loads and findings
   | list(wagon: WagonId)
-  // print the findings that corrections have changed, for one wagon or for all
+  // print the findings that corrections and withdrawals have changed, for one wagon or for all
   | report(wagon: WagonId?, ReportOptions)
 
 // A WagonId only rules out ASCII spaces at its ends. It can't be made stricter, since a register
 // that has saved one with another kind of space would no longer open.
 type NewWagonId = WagonId where it == unicode.trim(it), "has to have no space at either end"
+
+type Target = EntryNumber where it >= 1, "has to be an entry's number, from 1"
 
 data WeighOptions {
   again: Bool,  // record it even if the wagon has a weighing with the same date and weight
@@ -46,7 +50,7 @@ data CorrectOptions {
 }
 
 data ReportOptions {
-  after: Size = 0,  // leave out the corrections up to this entry
+  after: Size = 0,  // leave out the corrections and withdrawals up to this entry
 }
 
 Options is cli.Cli { register as "-r --register FOLDER", command as "COMMAND" }
@@ -54,7 +58,7 @@ ReportOptions is cli.Cli { after as "--after ENTRY" }
 
 spec fn is_recording(command: Command) -> Bool {
   match command {
-    :add(_, _) | :tare(_, _, _) | :weigh(_, _, _, _) => true
+    :add(_, _) | :tare(_, _, _) | :weigh(_, _, _, _) | :withdraw(_, _, _) => true
     :correct(_, _, _, options) => not options.dry_run
     :list(_) | :report(_, _) => false
   }
@@ -67,6 +71,7 @@ spec fn is_about(entry: Entry, command: Command) -> Bool {
     :tare(wagon, date, weight) => entry == :tare(Reading { wagon, date, weight })
     :weigh(wagon, date, weight, _) => entry == :weighing(Reading { wagon, date, weight })
     :correct(wagon, date, weight, _) => entry == :correction(Reading { wagon, date, weight })
+    :withdraw(wagon, target, reason) => entry == :withdrawal(Withdrawal { wagon, target, reason })
     :list(_) | :report(_, _) => false
   }
 }
@@ -102,6 +107,8 @@ fn run(folder: Path, command: Command) -> Text {
       folder,
       (edit open) => correct_tare(edit open, Reading { wagon, date, weight }, options.dry_run),
     )
+    :withdraw(wagon, target, reason) =>
+      store.change(folder, (edit open) => withdraw(edit open, Withdrawal { wagon, target, reason }))
     :list(id) => list_weighings(folder, id)
     :report(id, options) => report_findings(folder, id, options.after)
   }
@@ -162,6 +169,12 @@ fn correct_tare(edit open: Store, reading: Reading, is_dry_run: Bool) -> Text {
   output.correction_recorded(open.register.entry_count, reading) + effects
 }
 
+fn withdraw(edit open: Store, withdrawal: Withdrawal) -> Text {
+  preview = open.register.preview_withdrawal(withdrawal)
+  open.record_withdrawal(withdrawal)
+  output.withdrawal_recorded(open.register.entry_count, withdrawal.wagon, preview)
+}
+
 type Repeat { entry: Entry, earlier: EntryNumber }
 
 // This makes it safe to run a command again, when a crash has left it unclear whether it worked.
@@ -179,7 +192,7 @@ fn report_findings(folder: Path, only: WagonId?, after: EntryNumber) -> Text {
   if only is some(id) and not saved.wagons.has(id) { fail Refusal.unknown_wagon }
   output.report(
     saved.changed_findings.filter(
-      line => line.correction.entry > after and (only is none or line.wagon == only)
+      line => line.cause.entry() > after and (only is none or line.wagon == only)
     )
   )
 }
@@ -195,18 +208,20 @@ fn stop(exit: Exit, message: Str) -> u8 {
   io.report(exit.code, "wagons: {system.unquoted_line(message)}")
 }
 
-table explain(refusal: Refusal) -> Str {
-  :wagon_exists     => "that wagon is already in the register"
-  :unknown_wagon    => "that wagon isn't in the register"
-  :no_tare_in_force => "the wagon has no tare on or before that date, so record one first"
-  :tare_is_late     => "the wagon has weighings on or after that date, so record this tare with `correct`"
+table explain(refusal: Refusal) -> Text {
+  :wagon_exists          => "that wagon is already in the register"
+  :unknown_wagon         => "that wagon isn't in the register"
+  :no_tare_in_force      => "the wagon has no tare on or before that date, so record one first"
+  :tare_is_late          => "the wagon has weighings on or after that date, so record this tare with `correct`"
+  :unknown_target        => "that entry isn't one of the wagon's weighings, tares or corrections"
+  :already_withdrawn(by) => "that's already withdrawn, by entry {by}"
 }
 
 fn explain_repeat(repeat: Repeat) -> Text {
   advice = match repeat.entry {
     :weighing(_) => ". If it's a second weighing with the same result, add --again"
     :correction(_) => ". `report` shows any findings that it changed"
-    :wagon(_, _) | :tare(_) => ""
+    :wagon(_, _) | :tare(_) | :withdrawal(_) => ""
   }
 
   "that's already recorded, as entry {repeat.earlier}{advice}"

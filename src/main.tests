@@ -1,12 +1,8 @@
 // These tests run the real main on a simulated machine.
 import server/scenarios { CommandResult, run_command }
-import ./scenes { succeed, with_tool, with_yard }
+import ./scenes { refused, succeed, with_tool, with_yard }
 
 with scenarios
-
-fn refused(message: Str) -> CommandResult {
-  CommandResult { exit_code: 1, stderr: "wagons: {message}\n" }
-}
 
 test "a wagon is added, tared, weighed and listed" {
   with_tool(() => {

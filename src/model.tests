@@ -24,12 +24,15 @@ pub table Gross | kg: Int {
 pub type Day = Int where 1 <= it <= 4
 pub type TareWeight = Int where 20 <= it <= 22
 pub type After = Int where 0 <= it <= 60
+pub type Target = Int where 1 <= it <= 400
+pub type ModelReason = typo | twice
 
 pub type Step =
   | add(ModelWagon)
   | tare(ModelWagon, Day, TareWeight)
   | weigh(ModelWagon, Day, Gross, again: Bool)
   | correct(ModelWagon, Day, TareWeight, is_dry_run: Bool)
+  | withdraw(ModelWagon, target: Target, ModelReason)
   | list(ModelWagon)
   | report(ModelWagon?, After?)
 
@@ -41,6 +44,7 @@ pub fn Step.command(self) -> Text {
       "weigh {wagon.name} {date(day)} {gross.kg} {if again { "--again" } else { "" }}"
     :correct(wagon, day, kg, is_dry_run) =>
       "correct {wagon.name} {date(day)} {kg} {if is_dry_run { "--dry-run" } else { "" }}"
+    :withdraw(wagon, target, reason) => "withdraw {wagon.name} {target} {reason.name}"
     :list(wagon) => "list {wagon.name}"
     :report(only, after) => "report {only?.name else ""} {after.map(n => "--after {n}") else ""}"
   }
@@ -48,16 +52,24 @@ pub fn Step.command(self) -> Text {
 
 fn date(day: Int) -> Text { "2026-03-0{day}" }
 
-// A wagon's own entry has day 0, and its permitted load as `kg`.
-type Kind = wagon | tare | weighing
+// A wagon's own entry has day 0, and its permitted load as `kg`. A withdrawal has its target's day
+// and weight.
+type Kind = wagon | tare | weighing | withdrawal(target: Int, ModelReason)
 type Row { number: Int, kind: Kind, wagon: ModelWagon, day: Int, kg: Int }
 
 pub type Model { log: List<Row> }
 pub fn Model.new() -> Model { Model { log: [] } }
 
-// By date, and then by entry.
+fn withdrawal_of(log: [Row], number: Int) -> Row? {
+  log.first_where(row => row.kind is :withdrawal(target, _) and target == number)
+}
+
+// The standing ones, by date and then by entry.
 fn rows_of(log: [Row], kind: Kind, wagon: ModelWagon) -> List<Row> {
-  log.filter(row => row.kind == kind and row.wagon == wagon).sorted_by(row => (row.day, row.number))
+  log
+    .filter(row => row.kind == kind and row.wagon == wagon)
+    .filter(row => withdrawal_of(log, row.number) is none)
+    .sorted_by(row => (row.day, row.number))
 }
 
 fn latest_tare(log: [Row], wagon: ModelWagon, day: Int) -> Row? {
@@ -75,16 +87,29 @@ fn finding(net: Int, wagon: ModelWagon) -> Text {
 
 const change_heading = "Weighing Date Old net New net Overload\n"
 
+// `tare` is the weighing's tare afterward, or its last one if it was withdrawn.
+type Change { tare: Int, cells: Text }
+
 // A line for each finding that differs before and after an entry, whatever kind of entry it is.
-fn changes(log: [Row], cause: Row) -> List<Text> {
+fn changes(log: [Row], cause: Row) -> List<Change> {
   before = log[..cause.number - 1]
-  var lines = List<Text>()
+  after = log[..cause.number]
+  var lines = List<Change>()
   for weighing in rows_of(before, :weighing, cause.wagon) {
     was = net_load(before, weighing)
-    now = net_load(log[..cause.number], weighing)
+    start = "{weighing.number} {date(weighing.day)} {was}"
+    if withdrawal_of(after, weighing.number) is not none {
+      if was > cause.wagon.permitted {
+        lines.push(Change { tare: weighing.kg - was, cells: "{start} - cleared" })
+      }
+
+      continue
+    }
+
+    now = net_load(after, weighing)
     if (was > cause.wagon.permitted) == (now > cause.wagon.permitted) { continue }
     change = if now > cause.wagon.permitted { "RAISED" } else { "cleared" }
-    lines.push("{weighing.number} {date(weighing.day)} {was} {now} {change}\n")
+    lines.push(Change { tare: weighing.kg - now, cells: "{start} {now} {change}" })
   }
 
   lines
@@ -94,7 +119,7 @@ fn effects(log: [Row], correction: Row) -> Text {
   weighings = rows_of(log, :weighing, correction.wagon)
   reached = weighings.count(each => each.day >= correction.day)
   moved = weighings.count(each => net_load(log, each) != net_load(log[..log.size - 1], each))
-  lines = changes(log, correction)
+  lines = changes(log, correction).map(change => "{change.cells}\n")
   "Weighings recomputed: {reached}, net loads changed: {moved}, findings changed: {lines.size}\n"
     + table_or("", change_heading, lines)
 }
@@ -115,10 +140,19 @@ fn listing(log: [Row], wagon: ModelWagon) -> Text {
     "{row.number} {date(row.day)} {row.kg} {row.kg - net} {net} {finding(net, wagon)}\n"
   })
 
+  var withdrawals = List<Text>()
+  for row in log {
+    if row.wagon == wagon and row.kind is :withdrawal(target, reason) {
+      kind = if log[target - 1].kind == :tare { "tare" } else { "weighing" }
+      withdrawals.push("{row.number} {target} {kind} {date(row.day)} {row.kg} {reason.name}\n")
+    }
+  }
+
   "Wagon {wagon.name}, permitted load {wagon.permitted} kg\n\n"
     + table_or("No tares\n", "Entry From Tare\n", tares)
     + "\n"
     + table_or("No weighings\n", "Entry Date Gross Tare Net Finding\n", weighings)
+    + table_or("", "\nEntry Withdrew Kind Date Weight Reason\n", withdrawals)
 }
 
 fn report(log: [Row], only: ModelWagon?, after: Int) -> Text {
@@ -126,7 +160,14 @@ fn report(log: [Row], only: ModelWagon?, after: Int) -> Text {
   for row in log[min(after, log.size)..] {
     if row.wagon != (only else row.wagon) { continue }
     for change in changes(log, row) {
-      lines.push("{row.number} {row.wagon.name} {date(row.day)} {row.kg} {change}")
+      start = "{row.number} {row.wagon.name} {date(row.day)}"
+      lines.push(
+        if row.kind is :withdrawal(target, _) {
+          "{start} {change.tare} {change.cells}, entry {target} withdrawn\n"
+        } else {
+          "{start} {row.kg} {change.cells}\n"
+        }
+      )
     }
   }
 
@@ -145,6 +186,28 @@ fn check_is_new(earlier: Row?, day: Int, kg: Int, advice: Str) {
   if earlier is some(row) and row.day == day and row.kg == kg {
     fail Refused { reason: "that's already recorded, as entry {row.number}{advice}" }
   }
+}
+
+// Returns the entry that a withdrawal names, if it may be withdrawn.
+fn check_target(log: [Row], wagon: ModelWagon, number: Int) -> Row {
+  target = log.first_where(
+    row => row.number == number and row.wagon == wagon and row.kind is :weighing
+  )
+    else fail Refused {
+      reason: "that entry isn't one of the wagon's weighings, tares or corrections",
+    }
+
+  if withdrawal_of(log, number) is some(earlier) {
+    fail Refused { reason: "that's already withdrawn, by entry {earlier.number}" }
+  }
+
+  target
+}
+
+// What's printed for the withdrawal that ends the log.
+fn describe_withdrawal(log: [Row], target: Row) -> Text {
+  was_overloaded = net_load(log[..log.size - 1], target) > target.wagon.permitted
+  "gross {target.kg} kg on {date(target.day)}{if was_overloaded { ", overload cleared" } else { "" }}\n"
 }
 
 // Carries out a step, and returns what it prints.
@@ -199,6 +262,14 @@ fn Model.carry_out(edit self, step: Step) -> Text {
       start = if is_dry_run { "Dry run, nothing recorded" } else { "Recorded entry {number}" }
       "{start}: wagon {wagon.name}, tare corrected to {kg} kg from {date(day)}\n{shown}"
     }
+    :withdraw(wagon, entry, reason) => {
+      check_wagon(@log, wagon)
+      target = check_target(@log, wagon, entry)
+      row = Row { ..target, number, kind: :withdrawal(entry, reason) }
+      shown = describe_withdrawal(@log + [row], target)
+      @log.push(row)
+      "Recorded entry {number}: wagon {wagon.name}, entry {entry} withdrawn, {shown}"
+    }
     :list(wagon) => {
       check_wagon(@log, wagon)
       listing(@log, wagon)
@@ -246,16 +317,21 @@ fn compare_with_model(steps: [Step]) -> Text {
   printed
 }
 
-// Most of these steps are accepted, and change something.
-pub fn random_step(edit rng: random.Rng) -> Step {
+// Most of these steps are accepted after the model's entries, and change something.
+pub fn random_step(edit rng: random.Rng, model: Model) -> Step {
   wagon: ModelWagon = if rng.below(10) == 0 { :c } else { ModelWagon.all[rng.below(2)] }
   day = 1 + rng.below(4)
-  match rng.below(20) {
+  match rng.below(25) {
     0 => :add(wagon)
     1..=3 => :tare(wagon, day, 20 + rng.below(3))
     4..=10 => :weigh(wagon, day, Gross.all[rng.below(5)], rng.below(3) == 0)
     11..=16 => :correct(wagon, day, 20 + rng.below(3), rng.below(4) == 0)
     17 => :list(wagon)
+    18..=22 => {
+      target = 1 + rng.below(model.log.size + 1)
+      owner = if rng.below(8) == 0 { wagon } else { model.log.get(target - 1)?.wagon else wagon }
+      :withdraw(owner, target, ModelReason.all[rng.below(2)])
+    }
     else => :report(
       if rng.below(2) == 0 { none } else { wagon },
       if rng.below(3) == 0 { none } else { rng.below(61) },
@@ -268,8 +344,13 @@ test "the command agrees with the model" (steps: List<Step>) {
 }
 
 test "the command agrees with the model over a long shift" {
-  var rng = random.new(each(1, 2, 3)), steps = List<Step>()
-  for _ in 0..240 { steps.push(random_step(edit rng)) }
+  var rng = random.new(each(1, 2, 3)), steps = List<Step>(), model = Model()
+  for step in [Step.add(:a), :add(:b)] { _ = model.run(step) }
+  for _ in 0..300 {
+    step = random_step(edit rng, model)
+    _ = model.run(step)
+    steps.push(step)
+  }
 
   with_tool(() => {
     printed = compare_with_model(steps)
@@ -277,6 +358,10 @@ test "the command agrees with the model over a long shift" {
     // The shift is only a good test if it reaches these.
     expect run_step(:report(none, none)).stdout.lines().size > 11
     for words in ["RAISED", "cleared", "below tare", "net 0 kg", "Dry run", "add --again"] {
+      expect printed.contains(words)
+    }
+
+    for words in ["overload cleared", "- cleared", "already withdrawn", "isn't one of"] {
       expect printed.contains(words)
     }
   })

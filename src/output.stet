@@ -3,7 +3,7 @@ import unicode
 import rules/entries { Reading, WagonId }
 import rules/register { ChangedFinding }
 import rules/tares { EntryNumber, Kilograms }
-import rules/wagon { Recomputed, Wagon, Weighing }
+import rules/wagon { Recomputed, Wagon, Weighing, Withdrawn }
 
 pub fn wagon_added(entry: EntryNumber, id: WagonId, permitted: Kilograms) -> Text {
   "Recorded entry {entry}: wagon {id}, permitted load {permitted} kg\n"
@@ -28,6 +28,12 @@ pub fn correction_cancelled(tare: Reading) -> Text {
   "Dry run, nothing recorded: wagon {tare.wagon}, tare corrected to {tare.weight} kg from {tare.date}\n"
 }
 
+pub fn withdrawal_recorded(entry: EntryNumber, id: WagonId, weighing: Weighing) -> Text {
+  cleared = if weighing.is_overloaded { ", overload cleared" } else { "" }
+  "Recorded entry {entry}: wagon {id}, entry {weighing.entry} withdrawn, "
+    + "gross {weighing.gross} kg on {weighing.date}{cleared}\n"
+}
+
 // Counts what a correction does, and lists the findings that it changes.
 pub fn effects(recomputed: [Recomputed]) -> Text {
   net_count = recomputed.count(weighing => weighing.before.net != weighing.after.net)
@@ -45,26 +51,33 @@ pub fn report(lines: [ChangedFinding]) -> Text {
   if lines.is_empty() { return "No findings changed\n" }
 
   var rows: List<List<Text>> = [["Correction", "Wagon", "Effective", "Tare"] + change_headings]
-  for line in lines {
-    tare = line.correction
-    rows.push(
-      ["{tare.entry}", line.wagon, "{tare.date}", "{tare.weight}"] + change_cells(line.weighing)
-    )
-  }
-
+  for line in lines { rows.push(report_cells(line)) }
   unicode.format_table(rows, [:right, :left, :left, :right] + change_alignments)
+}
+
+fn report_cells(line: ChangedFinding) -> List<Text> {
+  match line.cause {
+    :correction(tare) =>
+      ["{tare.entry}", line.wagon, "{tare.date}", "{tare.weight}"] + change_cells(line.weighing)
+    :withdrawal(entry, target, date) => [
+      "{entry}",
+      line.wagon,
+      "{date}",
+      "{line.weighing.after.tare.weight}",
+    ] + change_cells(line.weighing, note: ", entry {target} withdrawn")
+  }
 }
 
 const change_headings: List<Text> = ["Weighing", "Date", "Old net", "New net", "Overload"]
 const change_alignments: List<unicode.Align> = [:right, :left, :right, :right, :left]
 
-fn change_cells(weighing: Recomputed) -> List<Text> {
+fn change_cells(weighing: Recomputed, note: Str = "") -> List<Text> {
   [
     "{weighing.after.entry}",
     "{weighing.after.date}",
     "{weighing.before.net}",
-    "{weighing.after.net}",
-    if weighing.after.is_overloaded { "RAISED" } else { "cleared" },
+    if weighing.after.is_withdrawn { "-" } else { "{weighing.after.net}" },
+    if weighing.after.is_overloaded { "RAISED{note}" } else { "cleared{note}" },
   ]
 }
 
@@ -82,6 +95,7 @@ fn finding(weighing: Weighing, permitted: Kilograms) -> Text {
 
 pub fn listing(id: WagonId, wagon: Wagon) -> Text {
   "Wagon {id}, permitted load {wagon.permitted} kg\n\n{tare_table(wagon)}\n{weighing_table(wagon)}"
+    + if wagon.withdrawn.is_empty() { "" } else { "\n{withdrawal_table(wagon.withdrawn)}" }
 }
 
 fn tare_table(wagon: Wagon) -> Text {
@@ -105,6 +119,7 @@ fn weighing_table(wagon: Wagon) -> Text {
 
   var rows: List<List<Text>> = [["Entry", "Date", "Gross", "Tare", "Net", "Finding"]]
   for weighing in wagon.weighings {
+    if weighing.is_withdrawn { continue }
     rows.push([
       "{weighing.entry}",
       "{weighing.date}",
@@ -116,4 +131,21 @@ fn weighing_table(wagon: Wagon) -> Text {
   }
 
   unicode.format_table(rows, [:right, :left, :right, :right, :right])
+}
+
+fn withdrawal_table(withdrawn: [Withdrawn]) -> Text {
+  var rows: List<List<Text>> = [["Entry", "Withdrew", "Kind", "Date", "Weight", "Reason"]]
+  for each in withdrawn {
+    weighing = each.weighing
+    rows.push([
+      "{each.by}",
+      "{weighing.entry}",
+      "weighing",
+      "{weighing.date}",
+      "{weighing.gross}",
+      each.reason,
+    ])
+  }
+
+  unicode.format_table(rows, [:right, :right, :left, :left, :right])
 }

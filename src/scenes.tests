@@ -1,5 +1,5 @@
 // Helpers for the tests that run the real main on a simulated machine.
-import server/scenarios { run_command }
+import server/scenarios { CommandResult, run_command }
 import ./main
 
 pub fn with_tool(scene: fn()) { scenarios.run(main.main, autostart: false, scene) }
@@ -9,6 +9,10 @@ pub fn succeed(command: Str) -> Text {
   outcome = run_command(command)
   expect outcome.exit_code == 0
   outcome.stdout
+}
+
+pub fn refused(message: Str) -> CommandResult {
+  CommandResult { exit_code: 1, stderr: "wagons: {message}\n" }
 }
 
 // Wagon A may carry 60 t, has a tare of 20 t from March 1, and was weighed on the 10th and 20th.

@@ -137,10 +137,10 @@ test "a second failure, anywhere in the recovery or the retry, loses and repeats
 test "through a shift of failures, the register has what was confirmed, in that order" (seed: u32) {
   var rng = random.new(seed)
   with_tool(() => {
-    var clerk = start_shift(), step = random_step(edit rng)
+    var clerk = start_shift(), step = random_step(edit rng, clerk.possible[0])
     for _ in 0..40 {
       // After a failure, the clerk usually tries again, but may go on to something else.
-      if clerk.got_answer() or rng.below(3) == 0 { step = random_step(edit rng) }
+      if clerk.got_answer() or rng.below(3) == 0 { step = random_step(edit rng, clerk.possible[0]) }
 
       if rng.below(4) == 0 {
         clerk.run(step)

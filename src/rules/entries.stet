@@ -4,7 +4,8 @@ pub module
 
 import bytes { Bytes }
 import time { Date }
-import ./tares { Kilograms }
+import unicode
+import ./tares { EntryNumber, Kilograms }
 
 pub type WagonId = Text
   where is_wagon_id(it),
@@ -19,11 +20,20 @@ fn is_wagon_id(text: Str) -> Bool {
 // A weight from the weighbridge: a wagon's tare if it was empty, or else its gross weight.
 pub data Reading { wagon: WagonId, date: Date, weight: Kilograms }
 
+// It has the same rules as a new wagon's id.
+pub type Reason = Text
+  where is_wagon_id(it) and it == unicode.trim(it),
+    "has to say why, with no control characters and no space at either end"
+
+// Takes back `target`, which is an earlier entry about that wagon.
+pub data Withdrawal { wagon: WagonId, target: EntryNumber, reason: Reason }
+
 pub type Entry =
   | wagon(id: WagonId, permitted: Kilograms)
   | tare(Reading)
   | weighing(Reading)
   | correction(Reading)
+  | withdrawal(Withdrawal)
 
 pub Entry is Bytes { is_saved = true }
 
@@ -31,6 +41,14 @@ pub fn Entry.wagon_id(self) -> WagonId {
   match self {
     :wagon(id, _) => id
     :tare(reading) | :weighing(reading) | :correction(reading) => reading.wagon
+    :withdrawal(withdrawal) => withdrawal.wagon
+  }
+}
+
+pub fn Entry.date(self) -> Date? {
+  match self {
+    :tare(reading) | :weighing(reading) | :correction(reading) => reading.date
+    :wagon(_, _) | :withdrawal(_) => none
   }
 }
 

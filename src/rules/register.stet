@@ -1,14 +1,21 @@
 // The whole register in memory: what the entries so far add up to.
 pub module
 
-import ./entries { Entry, Reading, WagonId }
+import time { Date }
+import ./entries { Entry, Reading, WagonId, Withdrawal }
 import ./tares { EntryNumber, Kilograms, Tare, is_in_force }
-import ./wagon { Recomputed, Wagon, comes_before, is_recomputed_from, is_tare_added }
+import ./wagon {
+  Recomputed, Wagon, Weighing, Withdrawn, comes_before, is_recomputed_from, is_tare_added,
+}
 
 pub type Register {
   pub readonly wagons: Map<WagonId, Wagon>,
   pub readonly entry_count: Int,
   pub readonly changed_findings: List<ChangedFinding>,
+
+  // Each entry's date, from entry 1 on. A wagon keeps its entries by date, so this finds one
+  // quickly.
+  dates: List<Date?>,
 }
   claim every _, wagon in @wagons {
     every tare in wagon.tares.all { tare.entry <= @entry_count }
@@ -16,22 +23,35 @@ pub type Register {
   }
 
   // The whole report is in order, so it never has one change twice.
-  claim every line in @changed_findings { line.correction.entry <= @entry_count }
+  claim every line in @changed_findings { line.cause.entry() <= @entry_count }
   claim is_in_order(@changed_findings)
 
-// An overload finding that a correction raised or cleared.
-pub data ChangedFinding { wagon: WagonId, correction: Tare, weighing: Recomputed }
+// An overload finding that a correction or a withdrawal raised or cleared.
+pub data ChangedFinding { wagon: WagonId, cause: Cause, weighing: Recomputed }
+
+pub type Cause =
+  | correction(Tare)
+  | withdrawal(entry: EntryNumber, target: EntryNumber, target_date: Date)
+
+pub fn Cause.entry(self) -> EntryNumber {
+  match self {
+    :correction(tare) => tare.entry
+    :withdrawal(entry, _, _) => entry
+  }
+}
 
 pub type Refusal =
   | wagon_exists
   | unknown_wagon
   | no_tare_in_force
   | tare_is_late  // It would reach weighings that are already recorded, as only a correction may.
+  | unknown_target
+  | already_withdrawn(by: EntryNumber)
 
 pub fn Register.new() -> Register {
   claim result.wagons.is_empty() and result.entry_count == 0 and result.changed_findings.is_empty()
 
-  Register { wagons: Map(), entry_count: 0, changed_findings: [] }
+  Register { wagons: Map(), entry_count: 0, changed_findings: [], dates: [] }
 }
 
 pub fn Register.next_entry(self) -> EntryNumber {
@@ -44,10 +64,11 @@ pub fn Register.refusal(self, entry: Entry) -> Refusal? {
   claim (result is none) == match entry {
     :wagon(id, _) => not @wagons.has(id)
     :tare(reading) => @wagons.get(reading.wagon) is some(wagon)
-      and wagon.weighings.all(weighing => weighing.date < reading.date)
+      and wagon.weighings.all(weighing => weighing.is_withdrawn or weighing.date < reading.date)
     :weighing(reading) => @wagons.get(reading.wagon) is some(wagon)
       and wagon.tares.all.any(tare => tare.date <= reading.date)
     :correction(reading) => @wagons.has(reading.wagon)
+    :withdrawal(withdrawal) => @target_of(withdrawal) is not none
   }
 
   wagon = @wagons.get(entry.wagon_id()) else {
@@ -60,7 +81,20 @@ pub fn Register.refusal(self, entry: Entry) -> Refusal? {
       :tare_is_late
     :weighing(reading) if wagon.tares.in_force(reading.date) is none => :no_tare_in_force
     :tare(_) | :weighing(_) | :correction(_) => none
+    :withdrawal(withdrawal) => {
+      if @target_of(withdrawal) is not none { return none }
+      earlier = wagon.withdrawn.first_where(each => each.weighing.entry == withdrawal.target)
+        else return :unknown_target
+      :already_withdrawn(earlier.by)
+    }
   }
+}
+
+// Returns the entry that a withdrawal names, if it's that wagon's and is still standing.
+fn Register.target_of(self, withdrawal: Withdrawal) -> Weighing? {
+  if not (1 <= withdrawal.target <= @dates.size) { return none }
+  wagon = try @wagons.get(withdrawal.wagon)
+  wagon.find(withdrawal.target, try @dates[withdrawal.target - 1])
 }
 
 // If the register already says what this entry does, returns the earlier entry that said it. A
@@ -74,9 +108,9 @@ pub fn Register.earlier_copy(self, entry: Entry) -> EntryNumber? {
 
   wagon = try @wagons.get(entry.wagon_id())
   match entry {
-    :wagon(_, _) => none  // `refusal` turns away any wagon that's added twice.
+    :wagon(_, _) | :withdrawal(_) => none  // `refusal` turns away a repeat of either.
     :weighing(reading) => wagon.weighings.last_where(
-      each => each.date == reading.date and each.gross == reading.weight
+      each => each.date == reading.date and each.gross == reading.weight and not each.is_withdrawn
     )?.entry
     :tare(reading) | :correction(reading) => {
       // Going back to a tare that has since been replaced isn't a repeat.
@@ -124,7 +158,7 @@ pub fn Register.apply(edit self, entry: Entry) {
     is_report_of(
       @changed_findings[old @changed_findings.size..],
       reading.wagon,
-      tare_of(reading, @entry_count),
+      :correction(tare_of(reading, @entry_count)),
       (old @wagons)[reading.wagon],
       @wagons[reading.wagon],
     )
@@ -141,8 +175,15 @@ pub fn Register.apply(edit self, entry: Entry) {
       changed = correct(edit @wagons[reading.wagon], reading.wagon, tare_of(reading, number))
       @changed_findings.append(changed)
     }
+    :withdrawal(withdrawal) => {
+      weighing = @target_of(withdrawal) else panic("only a standing entry can be withdrawn")
+      withdrawn = Withdrawn { weighing, by: number, reason: withdrawal.reason }
+      changed = withdraw(edit @wagons[withdrawal.wagon], withdrawal.wagon, withdrawn)
+      @changed_findings.append(changed)
+    }
   }
 
+  @dates.push(entry.date())
   @entry_count = number
 }
 
@@ -156,6 +197,12 @@ pub fn Register.preview(self, correction: Reading) -> List<Recomputed> fails Ref
   wagon.add_tare(tare_of(correction, @next_entry()))
 }
 
+// Returns what a withdrawal would take back, if it were the next entry.
+pub fn Register.preview_withdrawal(self, withdrawal: Withdrawal) -> Weighing fails Refusal {
+  if @refusal(:withdrawal(withdrawal)) is some(refusal) { fail refusal }
+  @target_of(withdrawal) else panic("only a standing entry can be withdrawn")
+}
+
 fn tare_of(reading: Reading, entry: EntryNumber) -> Tare {
   // The other claims call this too, so they wouldn't notice a slip in it.
   claim result.entry == entry and result.date == reading.date and result.weight == reading.weight
@@ -166,19 +213,32 @@ fn tare_of(reading: Reading, entry: EntryNumber) -> Tare {
 fn correct(edit wagon: Wagon, id: WagonId, correction: Tare) -> List<ChangedFinding> {
   proved require every tare in wagon.tares.all { tare.entry < correction.entry }
   claim is_tare_added(correction, old wagon, wagon)
-  claim is_report_of(result, id, correction, old wagon, wagon)
+  claim is_report_of(result, id, :correction(correction), old wagon, wagon)
 
-  wagon.add_tare(correction)
-    .filter(weighing => weighing.changes_finding())
-    .map(weighing => ChangedFinding { wagon: id, correction, weighing })
+  report_lines(id, :correction(correction), wagon.add_tare(correction))
 }
 
-// The entry with that number has the same wagon, date and weight, and hasn't been replaced.
+fn withdraw(edit wagon: Wagon, id: WagonId, take withdrawn: Withdrawn) -> List<ChangedFinding> {
+  cause = Cause.withdrawal(withdrawn.by, withdrawn.weighing.entry, withdrawn.weighing.date)
+  report_lines(id, cause, wagon.withdraw(withdrawn))
+}
+
+fn report_lines(id: WagonId, cause: Cause, recomputed: [Recomputed]) -> List<ChangedFinding> {
+  recomputed
+    .filter(weighing => weighing.changes_finding())
+    .map(weighing => ChangedFinding { wagon: id, cause, weighing })
+}
+
+// The entry with that number has the same wagon, date and weight, and hasn't been replaced or
+// withdrawn.
 spec fn already_says(register: Register, entry: Entry, number: EntryNumber) -> Bool {
   register.wagons.get(entry.wagon_id()) is some(wagon) and match entry {
-    :wagon(_, _) => false
+    :wagon(_, _) | :withdrawal(_) => false
     :weighing(reading) => any each in wagon.weighings {
-      each.entry == number and each.date == reading.date and each.gross == reading.weight
+      each.entry == number
+        and each.date == reading.date
+        and each.gross == reading.weight
+        and not each.is_withdrawn
     }
     :tare(reading) | :correction(reading) =>
       is_in_force(wagon.tares.all, tare_of(reading, number), reading.date)
@@ -200,6 +260,7 @@ spec fn is_applied(entry: Entry, number: EntryNumber, was: Wagon, now: Wagon) ->
     :tare(reading) =>
       is_tare_added(tare_of(reading, number), was, now) and now.weighings == was.weighings
     :correction(reading) => is_tare_added(tare_of(reading, number), was, now)
+    :withdrawal(_) => now.permitted == was.permitted and now.tares == was.tares
     :weighing(reading) => now.permitted == was.permitted
       and now.tares == was.tares
       and any added in now.weighings {
@@ -211,12 +272,12 @@ spec fn is_applied(entry: Entry, number: EntryNumber, was: Wagon, now: Wagon) ->
   }
 }
 
-// A report goes by correction, oldest first, and then by weighing.
+// A report goes by cause, oldest first, and then by weighing.
 spec fn is_in_order(report: [ChangedFinding]) -> Bool {
   every i in 0..report.size {
     every j in i + 1..report.size {
-      report[i].correction.entry < report[j].correction.entry
-        or (report[i].correction == report[j].correction
+      report[i].cause.entry() < report[j].cause.entry()
+        or (report[i].cause == report[j].cause
           and comes_before(report[i].weighing.before, report[j].weighing.before))
     }
   }
@@ -227,7 +288,7 @@ spec fn is_in_order(report: [ChangedFinding]) -> Bool {
 spec fn is_report_of(
   report: [ChangedFinding],
   id: WagonId,
-  correction: Tare,
+  cause: Cause,
   was: Wagon,
   now: Wagon,
 ) -> Bool {
@@ -242,7 +303,7 @@ spec fn is_report_of(
     }
     and every line in report {
       line.wagon == id
-        and line.correction == correction
+        and line.cause == cause
         and line.weighing.before.is_overloaded != line.weighing.after.is_overloaded
         and any i, before in was.weighings {
           line.weighing.before == before and line.weighing.after == now.weighings[i]

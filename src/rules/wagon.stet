@@ -13,21 +13,35 @@ pub data Weighing {
   tare: Tare,
   net: Int,  // This is negative if the gross weight is below the tare.
   is_overloaded: Bool,
+  // If so, it has no finding, and keeps the tare and net load that it last had.
+  is_withdrawn: Bool,
 }
+
+// An entry as it was just before it was withdrawn, and the number and reason of the withdrawal.
+pub data Withdrawn { weighing: Weighing, by: EntryNumber, reason: Text }
 
 pub type Wagon {
   pub readonly permitted: Kilograms,
   pub readonly tares: TareHistory,
+
+  // A withdrawn weighing stays here while a standing one follows it. Taking it out would move all
+  // the later ones, each time that the register is opened.
   pub readonly weighings: List<Weighing>,
+  pub readonly withdrawn: List<Withdrawn>,  // The oldest withdrawal is first.
 }
   // A net load is the gross weight minus the tare in force on the weighing's date.
   claim every weighing in @weighings {
-    is_in_force(@tares.all, weighing.tare, weighing.date)
+    (weighing.is_withdrawn or is_in_force(@tares.all, weighing.tare, weighing.date))
       and weighing.net == weighing.gross - weighing.tare.weight
   }
 
-  // A weighing has an overload finding exactly when its net load exceeds the permitted load.
-  claim every weighing in @weighings { weighing.is_overloaded == (weighing.net > @permitted) }
+  // A standing weighing has an overload finding exactly when its net load exceeds the permitted
+  // load.
+  claim every weighing in @weighings {
+    weighing.is_overloaded == (not weighing.is_withdrawn and weighing.net > @permitted)
+  }
+
+  claim if @weighings.last() is some(last) { not last.is_withdrawn }
 
   // Whatever its tares are, a wagon is never said to carry all that it weighs, or found overloaded
   // when the whole wagon weighs no more than it may carry.
@@ -46,7 +60,7 @@ pub spec fn comes_before(a: Weighing, b: Weighing) -> Bool {
 }
 
 pub fn Wagon.new(permitted: Kilograms) -> Wagon {
-  Wagon { permitted, tares: TareHistory.new(), weighings: [] }
+  Wagon { permitted, tares: TareHistory.new(), weighings: [], withdrawn: [] }
 }
 
 fn assess(
@@ -57,7 +71,7 @@ fn assess(
   permitted: Kilograms,
 ) -> Weighing {
   net = gross - tare.weight
-  Weighing { entry, date, gross, tare, net, is_overloaded: net > permitted }
+  Weighing { entry, date, gross, tare, net, is_overloaded: net > permitted, is_withdrawn: false }
 }
 
 // Adds a weighing after any others of its date. Returns none, and changes nothing, if no tare is in
@@ -81,7 +95,7 @@ pub fn Wagon.weigh(edit self, entry: EntryNumber, date: Date, gross: Kilograms) 
   weighing
 }
 
-// A weighing as it was before a new tare was added, and as it was afterward.
+// A weighing as it was before an entry changed it, and as it was afterward.
 pub data Recomputed { before: Weighing, after: Weighing }
 
 pub fn Recomputed.changes_finding(self) -> Bool { @before.is_overloaded != @after.is_overloaded }
@@ -114,7 +128,7 @@ pub spec fn is_recomputed_from(date: Date, list: [Recomputed], was: Wagon, now: 
     }
 }
 
-// Adds a tare, and recomputes and returns every weighing on or after its date.
+// Adds a tare, and recomputes and returns every standing weighing on or after its date.
 pub fn Wagon.add_tare(edit self, tare: Tare) -> List<Recomputed> {
   proved require every other in @tares.all { other.entry < tare.entry }
   claim is_tare_added(tare, old self, self)
@@ -133,6 +147,7 @@ pub fn Wagon.add_tare(edit self, tare: Tare) -> List<Recomputed> {
     invariant every i, was in old @weighings { first <= i < at or @weighings[i] == was }
 
     before = @weighings[at]
+    if before.is_withdrawn { continue }
     in_force = @tares.in_force(before.date) else panic("the new tare is dated no later")
     after = assess(before.entry, before.date, before.gross, in_force, @permitted)
     recomputed.push(Recomputed { before, after })
@@ -140,4 +155,27 @@ pub fn Wagon.add_tare(edit self, tare: Tare) -> List<Recomputed> {
   }
 
   recomputed
+}
+
+// Returns where the weighing with that entry and date is, or would be.
+fn position(weighings: [Weighing], entry: EntryNumber, date: Date) -> Int {
+  weighings.partition_point(each => each.date < date or (each.date == date and each.entry < entry))
+}
+
+// Returns the standing weighing with that entry and date.
+pub fn Wagon.find(self, entry: EntryNumber, date: Date) -> Weighing? {
+  weighing = try @weighings.get(position(@weighings, entry, date))
+  if weighing.entry == entry and not weighing.is_withdrawn { weighing } else { none }
+}
+
+// Takes back a standing weighing, and returns it as it was and as it is now.
+pub fn Wagon.withdraw(edit self, take withdrawn: Withdrawn) -> List<Recomputed> {
+  before = withdrawn.weighing
+  after = Weighing { ..before, is_overloaded: false, is_withdrawn: true }
+  @weighings[position(@weighings, before.entry, before.date)] = after
+
+  // A withdrawn weighing that's dated years ahead mustn't stay in the way of the ones to come.
+  @weighings.truncate((@weighings.find_last_where(each => not each.is_withdrawn) else -1) + 1)
+  @withdrawn.push(withdrawn)
+  [Recomputed { before, after }]
 }

@@ -10,7 +10,7 @@ pub module
 
 import bytes
 import io
-import rules/entries { Entry, Reading, WagonId }
+import rules/entries { Entry, Reading, WagonId, Withdrawal }
 import rules/register { Register }
 import rules/tares { EntryNumber, Kilograms }
 import rules/wagon { Recomputed, is_recomputed_from }
@@ -159,6 +159,10 @@ pub fn Store.add_wagon(edit self, id: WagonId, permitted: Kilograms) {
 
 pub fn Store.record_tare(edit self, reading: Reading) { @record(:tare(reading)) }
 pub fn Store.record_weighing(edit self, reading: Reading) { @record(:weighing(reading)) }
+
+pub fn Store.record_withdrawal(edit self, withdrawal: Withdrawal) {
+  @record(:withdrawal(withdrawal))
+}
 
 // A correction that has been worked out but not recorded. It has to be committed or cancelled, and
 // committing one is the only way to record a correction.
