@@ -28,7 +28,7 @@ type Command =
   | weigh(wagon: WagonId, date: Date, gross_kg: Kilograms, WeighOptions)
   // record a late tare, and recompute the weighings from its date on
   | correct(wagon: WagonId, date: Date, tare_kg: Kilograms, CorrectOptions)
-  // take back one of a wagon's weighings
+  // take back one of a wagon's weighings, tares or corrections
   | withdraw(wagon: WagonId, entry: Target, reason: Reason)
   // list a wagon's tares and weighings, with net loads and findings
   | list(wagon: WagonId)
@@ -209,12 +209,13 @@ fn stop(exit: Exit, message: Str) -> u8 {
 }
 
 table explain(refusal: Refusal) -> Text {
-  :wagon_exists          => "that wagon is already in the register"
-  :unknown_wagon         => "that wagon isn't in the register"
-  :no_tare_in_force      => "the wagon has no tare on or before that date, so record one first"
-  :tare_is_late          => "the wagon has weighings on or after that date, so record this tare with `correct`"
-  :unknown_target        => "that entry isn't one of the wagon's weighings, tares or corrections"
-  :already_withdrawn(by) => "that's already withdrawn, by entry {by}"
+  :wagon_exists             => "that wagon is already in the register"
+  :unknown_wagon            => "that wagon isn't in the register"
+  :no_tare_in_force         => "the wagon has no tare on or before that date, so record one first"
+  :tare_is_late             => "the wagon has weighings on or after that date, so record this tare with `correct`"
+  :unknown_target           => "that entry isn't one of the wagon's weighings, tares or corrections"
+  :already_withdrawn(by)    => "that's already withdrawn, by entry {by}"
+  :tare_is_needed(weighing) => "the weighing in entry {weighing} would have no tare, so first record one with `correct`"
 }
 
 fn explain_repeat(repeat: Repeat) -> Text {

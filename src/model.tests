@@ -115,11 +115,11 @@ fn changes(log: [Row], cause: Row) -> List<Change> {
   lines
 }
 
-fn effects(log: [Row], correction: Row) -> Text {
-  weighings = rows_of(log, :weighing, correction.wagon)
-  reached = weighings.count(each => each.day >= correction.day)
+fn effects(log: [Row], cause: Row) -> Text {
+  weighings = rows_of(log, :weighing, cause.wagon)
+  reached = weighings.count(each => each.day >= cause.day)
   moved = weighings.count(each => net_load(log, each) != net_load(log[..log.size - 1], each))
-  lines = changes(log, correction).map(change => "{change.cells}\n")
+  lines = changes(log, cause).map(change => "{change.cells}\n")
   "Weighings recomputed: {reached}, net loads changed: {moved}, findings changed: {lines.size}\n"
     + table_or("", change_heading, lines)
 }
@@ -191,7 +191,7 @@ fn check_is_new(earlier: Row?, day: Int, kg: Int, advice: Str) {
 // Returns the entry that a withdrawal names, if it may be withdrawn.
 fn check_target(log: [Row], wagon: ModelWagon, number: Int) -> Row {
   target = log.first_where(
-    row => row.number == number and row.wagon == wagon and row.kind is :weighing
+    row => row.number == number and row.wagon == wagon and row.kind is :weighing | :tare
   )
     else fail Refused {
       reason: "that entry isn't one of the wagon's weighings, tares or corrections",
@@ -201,11 +201,24 @@ fn check_target(log: [Row], wagon: ModelWagon, number: Int) -> Row {
     fail Refused { reason: "that's already withdrawn, by entry {earlier.number}" }
   }
 
+  others = log.filter(row => row.number != number)
+  for weighing in rows_of(others, :weighing, wagon) {
+    if latest_tare(others, wagon, weighing.day) is none {
+      fail Refused {
+        reason: "the weighing in entry {weighing.number} would have no tare, so first record one with `correct`",
+      }
+    }
+  }
+
   target
 }
 
 // What's printed for the withdrawal that ends the log.
 fn describe_withdrawal(log: [Row], target: Row) -> Text {
+  if target.kind is :tare {
+    return "tare {target.kg} kg from {date(target.day)}\n{effects(log, log[log.size - 1])}"
+  }
+
   was_overloaded = net_load(log[..log.size - 1], target) > target.wagon.permitted
   "gross {target.kg} kg on {date(target.day)}{if was_overloaded { ", overload cleared" } else { "" }}\n"
 }
@@ -361,7 +374,9 @@ test "the command agrees with the model over a long shift" {
       expect printed.contains(words)
     }
 
-    for words in ["overload cleared", "- cleared", "already withdrawn", "isn't one of"] {
+    for words in [
+      "overload cleared", "- cleared", "RAISED, entry", "already withdrawn", "isn't one of",
+    ] {
       expect printed.contains(words)
     }
   })

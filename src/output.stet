@@ -1,7 +1,7 @@
 // What the commands print on standard output.
 import unicode
 import rules/entries { Reading, WagonId }
-import rules/register { ChangedFinding }
+import rules/register { ChangedFinding, WithdrawalPreview }
 import rules/tares { EntryNumber, Kilograms }
 import rules/wagon { Recomputed, Wagon, Weighing, Withdrawn }
 
@@ -28,13 +28,22 @@ pub fn correction_cancelled(tare: Reading) -> Text {
   "Dry run, nothing recorded: wagon {tare.wagon}, tare corrected to {tare.weight} kg from {tare.date}\n"
 }
 
-pub fn withdrawal_recorded(entry: EntryNumber, id: WagonId, weighing: Weighing) -> Text {
-  cleared = if weighing.is_overloaded { ", overload cleared" } else { "" }
-  "Recorded entry {entry}: wagon {id}, entry {weighing.entry} withdrawn, "
-    + "gross {weighing.gross} kg on {weighing.date}{cleared}\n"
+pub fn withdrawal_recorded(entry: EntryNumber, id: WagonId, preview: WithdrawalPreview) -> Text {
+  "Recorded entry {entry}: wagon {id}, {withdrawal_effects(preview)}"
 }
 
-// Counts what a correction does, and lists the findings that it changes.
+fn withdrawal_effects(preview: WithdrawalPreview) -> Text {
+  match preview {
+    :weighing(
+      weighing
+    ) => "entry {weighing.entry} withdrawn, gross {weighing.gross} kg on {weighing.date}"
+      + if weighing.is_overloaded { ", overload cleared\n" } else { "\n" }
+    :tare(tare, recomputed) =>
+      "entry {tare.entry} withdrawn, tare {tare.weight} kg from {tare.date}\n" + effects(recomputed)
+  }
+}
+
+// Counts what a change of tare does, and lists the findings that it changes.
 pub fn effects(recomputed: [Recomputed]) -> Text {
   net_count = recomputed.count(weighing => weighing.before.net != weighing.after.net)
   changed = recomputed.filter(weighing => weighing.changes_finding())
@@ -136,13 +145,17 @@ fn weighing_table(wagon: Wagon) -> Text {
 fn withdrawal_table(withdrawn: [Withdrawn]) -> Text {
   var rows: List<List<Text>> = [["Entry", "Withdrew", "Kind", "Date", "Weight", "Reason"]]
   for each in withdrawn {
-    weighing = each.weighing
+    (kind, weight) = match each.target {
+      :weighing(weighing) => ("weighing", weighing.gross)
+      :tare(tare) => ("tare", tare.weight)
+    }
+
     rows.push([
       "{each.by}",
-      "{weighing.entry}",
-      "weighing",
-      "{weighing.date}",
-      "{weighing.gross}",
+      "{each.target.entry()}",
+      kind,
+      "{each.target.date()}",
+      "{weight}",
       each.reason,
     ])
   }

@@ -1,6 +1,6 @@
 // Withdrawing entries, with the real main on a simulated machine.
-import server/scenarios { run_command }
-import ./scenes { refused, succeed, with_yard }
+import server/scenarios { CommandResult, run_command }
+import ./scenes { refused, succeed, with_tool, with_yard }
 
 with scenarios
 
@@ -88,5 +88,111 @@ test "an entry number or a reason that makes no sense is a mistake in the comman
     expect run_command("withdraw A 3 Two words").exit_code == 2
     _ = succeed("withdraw A 3 'Fel\u{a0}vägning'")
     expect succeed("list A").ends_with("  Fel\u{a0}vägning\n")
+  })
+}
+
+test "a correction and then a weighing are withdrawn, as in the ticket" {
+  with_tool(() => {
+    expect succeed("add W1 60000") == "Recorded entry 1: wagon W1, permitted load 60000 kg\n"
+    expect succeed("tare W1 2026-03-01 20000")
+      == "Recorded entry 2: wagon W1, tare 20000 kg from 2026-03-01\n"
+    expect succeed("weigh W1 2026-03-18 80100")
+      == "Recorded entry 3: wagon W1 on 2026-03-18, gross 80100 kg, tare 20000 kg, net 60100 kg, OVERLOAD by 100 kg\n"
+    expect succeed("correct W1 2026-03-10 21000") == """
+      Recorded entry 4: wagon W1, tare corrected to 21000 kg from 2026-03-10
+      Weighings recomputed: 1, net loads changed: 1, findings changed: 1
+      Weighing  Date        Old net  New net  Overload
+             3  2026-03-18    60100    59100  cleared
+
+      """
+    expect succeed("withdraw W1 4 'Meant for W2'") == """
+      Recorded entry 5: wagon W1, entry 4 withdrawn, tare 21000 kg from 2026-03-10
+      Weighings recomputed: 1, net loads changed: 1, findings changed: 1
+      Weighing  Date        Old net  New net  Overload
+             3  2026-03-18    59100    60100  RAISED
+
+      """
+    expect succeed("withdraw W1 3 'Gross mistyped'")
+      == "Recorded entry 6: wagon W1, entry 3 withdrawn, gross 80100 kg on 2026-03-18, overload cleared\n"
+    expect succeed("list W1") == """
+      Wagon W1, permitted load 60000 kg
+
+      Entry  From         Tare
+          2  2026-03-01  20000
+
+      No weighings
+
+      Entry  Withdrew  Kind      Date        Weight  Reason
+          5         4  tare      2026-03-10   21000  Meant for W2
+          6         3  weighing  2026-03-18   80100  Gross mistyped
+
+      """
+    expect succeed("report") == """
+      Correction  Wagon  Effective    Tare  Weighing  Date        Old net  New net  Overload
+               4  W1     2026-03-10  21000         3  2026-03-18    60100    59100  cleared
+               5  W1     2026-03-10  20000         3  2026-03-18    59100    60100  RAISED, entry 4 withdrawn
+               6  W1     2026-03-18  20000         3  2026-03-18    60100        -  cleared, entry 3 withdrawn
+
+      """
+  })
+}
+
+test "withdrawing a tare brings back the one that it replaced" {
+  with_yard(() => {
+    _ = succeed("correct A 2026-03-01 19900")
+    _ = succeed("correct A 2026-03-01 20300")
+    expect succeed("withdraw A 6 Misread") == """
+      Recorded entry 7: wagon A, entry 6 withdrawn, tare 20300 kg from 2026-03-01
+      Weighings recomputed: 2, net loads changed: 2, findings changed: 2
+      Weighing  Date        Old net  New net  Overload
+             3  2026-03-10    59700    60100  RAISED
+             4  2026-03-20    59900    60300  RAISED
+
+      """
+    expect succeed("list A")
+      .contains("2  2026-03-01  20000  replaced by entry 5\n    5  2026-03-01  19900\n\n")
+    expect run_command("correct A 2026-03-01 19900").stderr.contains("already recorded, as entry 5")
+
+    // This one was replaced, so no weighing has it.
+    expect succeed("withdraw A 2 Misread")
+      .ends_with("Weighings recomputed: 2, net loads changed: 0, findings changed: 0\n")
+    expect succeed("correct A 2026-03-01 20300").starts_with("Recorded entry 9:")
+  })
+}
+
+test "once a tare on the wrong wagon is withdrawn, an earlier correction reaches past it" {
+  with_yard(() => {
+    _ = succeed("correct A 2026-03-15 19000")
+    _ = succeed("correct A 2026-03-05 20300")
+    _ = succeed("withdraw A 5 'Meant for B'")
+    expect succeed("report") == """
+      Correction  Wagon  Effective    Tare  Weighing  Date        Old net  New net  Overload
+               7  A      2026-03-15  20300         4  2026-03-20    61200    59900  cleared, entry 5 withdrawn
+
+      """
+  })
+}
+
+fn needed_by(entry: Int) -> CommandResult {
+  refused("the weighing in entry {entry} would have no tare, so first record one with `correct`")
+}
+
+test "a tare can't be withdrawn while a standing weighing has no other" {
+  with_yard(() => {
+    _ = succeed("weigh A 2026-03-02 70000")
+    _ = succeed("weigh A 2026-03-02 70001")
+    _ = succeed("correct A 2026-03-20 20000")
+    for at, entry in [5, 6, 3] {
+      expect run_command("withdraw A 2 Misread") == needed_by(entry)
+      expect succeed("withdraw A {entry} Misread").starts_with("Recorded entry {8 + at}:")
+    }
+
+    _ = succeed("withdraw A 2 Misread")
+    expect run_command("withdraw A 2 Misread") == refused("that's already withdrawn, by entry 11")
+    expect run_command("weigh A 2026-03-19 70000").stderr.contains("no tare on or before")
+    expect run_command("withdraw A 7 Misread") == needed_by(4)
+    _ = succeed("withdraw A 4 Misread")
+    _ = succeed("withdraw A 7 Misread")
+    expect succeed("list A").contains("\n\nNo tares\n\nNo weighings\n\nEntry  Withdrew")
   })
 }

@@ -5,7 +5,8 @@ import time { Date }
 import ./entries { Entry, Reading, WagonId, Withdrawal }
 import ./tares { EntryNumber, Kilograms, Tare, is_in_force }
 import ./wagon {
-  Recomputed, Wagon, Weighing, Withdrawn, comes_before, is_recomputed_from, is_tare_added,
+  Recomputed, Recorded, Wagon, Weighing, Withdrawn, comes_before, compare_from, is_recomputed_from,
+  is_tare_added,
 }
 
 pub type Register {
@@ -47,6 +48,7 @@ pub type Refusal =
   | tare_is_late  // It would reach weighings that are already recorded, as only a correction may.
   | unknown_target
   | already_withdrawn(by: EntryNumber)
+  | tare_is_needed(weighing: EntryNumber)
 
 pub fn Register.new() -> Register {
   claim result.wagons.is_empty() and result.entry_count == 0 and result.changed_findings.is_empty()
@@ -81,17 +83,20 @@ pub fn Register.refusal(self, entry: Entry) -> Refusal? {
       :tare_is_late
     :weighing(reading) if wagon.tares.in_force(reading.date) is none => :no_tare_in_force
     :tare(_) | :weighing(_) | :correction(_) => none
-    :withdrawal(withdrawal) => {
-      if @target_of(withdrawal) is not none { return none }
-      earlier = wagon.withdrawn.first_where(each => each.weighing.entry == withdrawal.target)
-        else return :unknown_target
-      :already_withdrawn(earlier.by)
+    :withdrawal(withdrawal) => match @target_of(withdrawal) {
+      some(:weighing(_)) => none
+      some(:tare(tare)) => :tare_is_needed((try wagon.first_to_need(tare)).entry)
+      none => {
+        earlier = wagon.withdrawn.first_where(each => each.target.entry() == withdrawal.target)
+          else return :unknown_target
+        :already_withdrawn(earlier.by)
+      }
     }
   }
 }
 
 // Returns the entry that a withdrawal names, if it's that wagon's and is still standing.
-fn Register.target_of(self, withdrawal: Withdrawal) -> Weighing? {
+fn Register.target_of(self, withdrawal: Withdrawal) -> Recorded? {
   if not (1 <= withdrawal.target <= @dates.size) { return none }
   wagon = try @wagons.get(withdrawal.wagon)
   wagon.find(withdrawal.target, try @dates[withdrawal.target - 1])
@@ -176,8 +181,7 @@ pub fn Register.apply(edit self, entry: Entry) {
       @changed_findings.append(changed)
     }
     :withdrawal(withdrawal) => {
-      weighing = @target_of(withdrawal) else panic("only a standing entry can be withdrawn")
-      withdrawn = Withdrawn { weighing, by: number, reason: withdrawal.reason }
+      withdrawn = @withdrawn_by(withdrawal)
       changed = withdraw(edit @wagons[withdrawal.wagon], withdrawal.wagon, withdrawn)
       @changed_findings.append(changed)
     }
@@ -197,10 +201,29 @@ pub fn Register.preview(self, correction: Reading) -> List<Recomputed> fails Ref
   wagon.add_tare(tare_of(correction, @next_entry()))
 }
 
-// Returns what a withdrawal would take back, if it were the next entry.
-pub fn Register.preview_withdrawal(self, withdrawal: Withdrawal) -> Weighing fails Refusal {
+// What a withdrawal takes back. For a tare, there's also each standing weighing from its date on.
+pub type WithdrawalPreview = weighing(Weighing) | tare(Tare, List<Recomputed>)
+
+// Returns what a withdrawal would do, if it were the next entry.
+pub fn Register.preview_withdrawal(self, withdrawal: Withdrawal) -> WithdrawalPreview
+    fails Refusal {
   if @refusal(:withdrawal(withdrawal)) is some(refusal) { fail refusal }
-  @target_of(withdrawal) else panic("only a standing entry can be withdrawn")
+  withdrawn = @withdrawn_by(withdrawal)
+  match withdrawn.target {
+    :weighing(weighing) => :weighing(weighing)
+    :tare(tare) => {
+      was = @wagons[withdrawal.wagon]
+      var now = copy was
+      _ = now.withdraw(withdrawn)
+      :tare(tare, compare_from(tare.date, was, now))
+    }
+  }
+}
+
+// Returns what its wagon would keep of a withdrawal, if it were the next entry.
+fn Register.withdrawn_by(self, withdrawal: Withdrawal) -> Withdrawn {
+  target = @target_of(withdrawal) else panic("only a standing entry can be withdrawn")
+  Withdrawn { target, by: @next_entry(), reason: withdrawal.reason }
 }
 
 fn tare_of(reading: Reading, entry: EntryNumber) -> Tare {
@@ -219,7 +242,7 @@ fn correct(edit wagon: Wagon, id: WagonId, correction: Tare) -> List<ChangedFind
 }
 
 fn withdraw(edit wagon: Wagon, id: WagonId, take withdrawn: Withdrawn) -> List<ChangedFinding> {
-  cause = Cause.withdrawal(withdrawn.by, withdrawn.weighing.entry, withdrawn.weighing.date)
+  cause = Cause.withdrawal(withdrawn.by, withdrawn.target.entry(), withdrawn.target.date())
   report_lines(id, cause, wagon.withdraw(withdrawn))
 }
 
@@ -260,7 +283,7 @@ spec fn is_applied(entry: Entry, number: EntryNumber, was: Wagon, now: Wagon) ->
     :tare(reading) =>
       is_tare_added(tare_of(reading, number), was, now) and now.weighings == was.weighings
     :correction(reading) => is_tare_added(tare_of(reading, number), was, now)
-    :withdrawal(_) => now.permitted == was.permitted and now.tares == was.tares
+    :withdrawal(_) => now.permitted == was.permitted
     :weighing(reading) => now.permitted == was.permitted
       and now.tares == was.tares
       and any added in now.weighings {

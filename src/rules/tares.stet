@@ -48,3 +48,20 @@ pub fn TareHistory.add(edit self, tare: Tare) {
 
   @all.insert(search.partition_point(@all, other => other.date <= tare.date), tare)
 }
+
+// Returns where the tare with that entry and date is, or would be.
+fn position(tares: [Tare], entry: EntryNumber, date: Date) -> Int {
+  tares.partition_point(each => each.date < date or (each.date == date and each.entry < entry))
+}
+
+pub fn TareHistory.find(self, entry: EntryNumber, date: Date) -> Tare? {
+  tare = try @all.get(position(@all, entry, date))
+  if tare.entry == entry and tare.date == date { tare } else { none }
+}
+
+// Returns the date on which the next tare took over from it, which is its own if it was replaced.
+pub fn TareHistory.remove(edit self, tare: Tare) -> Date? {
+  at = position(@all, tare.entry, tare.date)
+  _ = @all.remove(at)
+  @all.get(at)?.date
+}

@@ -17,8 +17,25 @@ pub data Weighing {
   is_withdrawn: Bool,
 }
 
+// An entry that can be withdrawn. Once it's recorded, a correction is a tare like any other.
+pub type Recorded = weighing(Weighing) | tare(Tare)
+
+pub fn Recorded.entry(self) -> EntryNumber {
+  match self {
+    :weighing(weighing) => weighing.entry
+    :tare(tare) => tare.entry
+  }
+}
+
+pub fn Recorded.date(self) -> Date {
+  match self {
+    :weighing(weighing) => weighing.date
+    :tare(tare) => tare.date
+  }
+}
+
 // An entry as it was just before it was withdrawn, and the number and reason of the withdrawal.
-pub data Withdrawn { weighing: Weighing, by: EntryNumber, reason: Text }
+pub data Withdrawn { target: Recorded, by: EntryNumber, reason: Text }
 
 pub type Wagon {
   pub readonly permitted: Kilograms,
@@ -136,22 +153,25 @@ pub fn Wagon.add_tare(edit self, tare: Tare) -> List<Recomputed> {
 
   @tares.add(tare)
   first = search.partition_point(@weighings, weighing => weighing.date < tare.date)
+  recompute(edit @weighings, first, @weighings.size, @tares, @permitted)
+}
+
+// Gives each standing weighing from `first` up to `end` the tare in force, and returns those.
+fn recompute(
+  edit weighings: List<Weighing>,
+  first: Int,
+  end: Int,
+  tares: TareHistory,
+  permitted: Kilograms,
+) -> List<Recomputed> {
   var recomputed = List<Recomputed>()
-  for at in first..@weighings.size {
-    // The weighings from `first` up to `at` are in the result, and the rest are still as they were.
-    invariant recomputed.size == at - first
-    invariant every i, each in recomputed {
-      each.before == (old @weighings)[first + i] and each.after == @weighings[first + i]
-    }
-
-    invariant every i, was in old @weighings { first <= i < at or @weighings[i] == was }
-
-    before = @weighings[at]
+  for at in first..end {
+    before = weighings[at]
     if before.is_withdrawn { continue }
-    in_force = @tares.in_force(before.date) else panic("the new tare is dated no later")
-    after = assess(before.entry, before.date, before.gross, in_force, @permitted)
+    in_force = tares.in_force(before.date) else panic("every standing weighing has a tare")
+    after = assess(before.entry, before.date, before.gross, in_force, permitted)
     recomputed.push(Recomputed { before, after })
-    @weighings[at] = after
+    weighings[at] = after
   }
 
   recomputed
@@ -162,20 +182,62 @@ fn position(weighings: [Weighing], entry: EntryNumber, date: Date) -> Int {
   weighings.partition_point(each => each.date < date or (each.date == date and each.entry < entry))
 }
 
-// Returns the standing weighing with that entry and date.
-pub fn Wagon.find(self, entry: EntryNumber, date: Date) -> Weighing? {
+// Returns the standing weighing or tare with that entry and date.
+pub fn Wagon.find(self, entry: EntryNumber, date: Date) -> Recorded? {
+  if @tares.find(entry, date) is some(tare) { return :tare(tare) }
   weighing = try @weighings.get(position(@weighings, entry, date))
-  if weighing.entry == entry and not weighing.is_withdrawn { weighing } else { none }
+  if weighing.entry != entry or weighing.date != date or weighing.is_withdrawn { return none }
+  :weighing(weighing)
 }
 
-// Takes back a standing weighing, and returns it as it was and as it is now.
+// Returns the first standing weighing that would have no tare in force without this one.
+pub fn Wagon.first_to_need(self, tare: Tare) -> Weighing? {
+  first = try @weighings.first_where(weighing => not weighing.is_withdrawn)
+  earliest = @tares.all.first_where(other => other != tare) else return first
+  if earliest.date <= first.date { none } else { first }
+}
+
+// Takes back a standing entry, and returns each weighing that this changes.
 pub fn Wagon.withdraw(edit self, take withdrawn: Withdrawn) -> List<Recomputed> {
-  before = withdrawn.weighing
+  changed: List<Recomputed> = match withdrawn.target {
+    :weighing(weighing) => [@withdraw_weighing(weighing)]
+    :tare(tare) => @withdraw_tare(tare)
+  }
+
+  @withdrawn.push(withdrawn)
+  changed
+}
+
+fn Wagon.withdraw_weighing(edit self, before: Weighing) -> Recomputed {
   after = Weighing { ..before, is_overloaded: false, is_withdrawn: true }
   @weighings[position(@weighings, before.entry, before.date)] = after
 
   // A withdrawn weighing that's dated years ahead mustn't stay in the way of the ones to come.
   @weighings.truncate((@weighings.find_last_where(each => not each.is_withdrawn) else -1) + 1)
-  @withdrawn.push(withdrawn)
-  [Recomputed { before, after }]
+  Recomputed { before, after }
+}
+
+// This visits only the weighings that had the tare, since it's done again at every opening.
+fn Wagon.withdraw_tare(edit self, tare: Tare) -> List<Recomputed> {
+  until = @tares.remove(tare)
+  first = search.partition_point(@weighings, weighing => weighing.date < tare.date)
+  end = search.partition_point(@weighings, weighing => if until is some(date) {
+    weighing.date < date
+  } else {
+    true
+  })
+
+  recompute(edit @weighings, first, end, @tares, @permitted)
+}
+
+// Returns each standing weighing from that date on, before and after a change to the wagon's tares.
+pub fn compare_from(date: Date, was: Wagon, now: Wagon) -> List<Recomputed> {
+  var compared = List<Recomputed>()
+  for at, before in was.weighings {
+    if before.date >= date and not before.is_withdrawn {
+      compared.push(Recomputed { before, after: now.weighings[at] })
+    }
+  }
+
+  compared
 }
