@@ -27,9 +27,9 @@ type Command =
   // record a gross weighing
   | weigh(wagon: WagonId, date: Date, gross_kg: Kilograms, WeighOptions)
   // record a late tare, and recompute the weighings from its date on
-  | correct(wagon: WagonId, date: Date, tare_kg: Kilograms, CorrectOptions)
+  | correct(wagon: WagonId, date: Date, tare_kg: Kilograms, DryRunOptions)
   // take back one of a wagon's weighings, tares or corrections
-  | withdraw(wagon: WagonId, entry: Target, reason: Reason)
+  | withdraw(wagon: WagonId, entry: Target, reason: Reason, DryRunOptions)
   // list a wagon's tares and weighings, with net loads and findings
   | list(wagon: WagonId)
   // print the findings that corrections and withdrawals have changed, for one wagon or for all
@@ -45,7 +45,7 @@ data WeighOptions {
   again: Bool,  // record it even if the wagon has a weighing with the same date and weight
 }
 
-data CorrectOptions {
+data DryRunOptions {
   dry_run: Bool,  // show what would change, and record nothing
 }
 
@@ -58,8 +58,8 @@ ReportOptions is cli.Cli { after as "--after ENTRY" }
 
 spec fn is_recording(command: Command) -> Bool {
   match command {
-    :add(_, _) | :tare(_, _, _) | :weigh(_, _, _, _) | :withdraw(_, _, _) => true
-    :correct(_, _, _, options) => not options.dry_run
+    :add(_, _) | :tare(_, _, _) | :weigh(_, _, _, _) => true
+    :correct(_, _, _, options) | :withdraw(_, _, _, options) => not options.dry_run
     :list(_) | :report(_, _) => false
   }
 }
@@ -71,7 +71,8 @@ spec fn is_about(entry: Entry, command: Command) -> Bool {
     :tare(wagon, date, weight) => entry == :tare(Reading { wagon, date, weight })
     :weigh(wagon, date, weight, _) => entry == :weighing(Reading { wagon, date, weight })
     :correct(wagon, date, weight, _) => entry == :correction(Reading { wagon, date, weight })
-    :withdraw(wagon, target, reason) => entry == :withdrawal(Withdrawal { wagon, target, reason })
+    :withdraw(wagon, target, reason, _) =>
+      entry == :withdrawal(Withdrawal { wagon, target, reason })
     :list(_) | :report(_, _) => false
   }
 }
@@ -107,8 +108,10 @@ fn run(folder: Path, command: Command) -> Text {
       folder,
       (edit open) => correct_tare(edit open, Reading { wagon, date, weight }, options.dry_run),
     )
-    :withdraw(wagon, target, reason) =>
-      store.change(folder, (edit open) => withdraw(edit open, Withdrawal { wagon, target, reason }))
+    :withdraw(wagon, target, reason, options) => store.change(
+      folder,
+      (edit open) => withdraw(edit open, Withdrawal { wagon, target, reason }, options.dry_run),
+    )
     :list(id) => list_weighings(folder, id)
     :report(id, options) => report_findings(folder, id, options.after)
   }
@@ -169,8 +172,12 @@ fn correct_tare(edit open: Store, reading: Reading, is_dry_run: Bool) -> Text {
   output.correction_recorded(open.register.entry_count, reading) + effects
 }
 
-fn withdraw(edit open: Store, withdrawal: Withdrawal) -> Text {
+fn withdraw(edit open: Store, withdrawal: Withdrawal, is_dry_run: Bool) -> Text {
   preview = open.register.preview_withdrawal(withdrawal)
+  if is_dry_run {
+    return output.withdrawal_cancelled(withdrawal.wagon, preview)
+  }
+
   open.record_withdrawal(withdrawal)
   output.withdrawal_recorded(open.register.entry_count, withdrawal.wagon, preview)
 }

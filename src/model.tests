@@ -32,7 +32,7 @@ pub type Step =
   | tare(ModelWagon, Day, TareWeight)
   | weigh(ModelWagon, Day, Gross, again: Bool)
   | correct(ModelWagon, Day, TareWeight, is_dry_run: Bool)
-  | withdraw(ModelWagon, target: Target, ModelReason)
+  | withdraw(ModelWagon, target: Target, ModelReason, is_dry_run: Bool)
   | list(ModelWagon)
   | report(ModelWagon?, After?)
 
@@ -44,7 +44,8 @@ pub fn Step.command(self) -> Text {
       "weigh {wagon.name} {date(day)} {gross.kg} {if again { "--again" } else { "" }}"
     :correct(wagon, day, kg, is_dry_run) =>
       "correct {wagon.name} {date(day)} {kg} {if is_dry_run { "--dry-run" } else { "" }}"
-    :withdraw(wagon, target, reason) => "withdraw {wagon.name} {target} {reason.name}"
+    :withdraw(wagon, target, reason, is_dry_run) =>
+      "withdraw {wagon.name} {target} {reason.name} {if is_dry_run { "--dry-run" } else { "" }}"
     :list(wagon) => "list {wagon.name}"
     :report(only, after) => "report {only?.name else ""} {after.map(n => "--after {n}") else ""}"
   }
@@ -275,13 +276,14 @@ fn Model.carry_out(edit self, step: Step) -> Text {
       start = if is_dry_run { "Dry run, nothing recorded" } else { "Recorded entry {number}" }
       "{start}: wagon {wagon.name}, tare corrected to {kg} kg from {date(day)}\n{shown}"
     }
-    :withdraw(wagon, entry, reason) => {
+    :withdraw(wagon, entry, reason, is_dry_run) => {
       check_wagon(@log, wagon)
       target = check_target(@log, wagon, entry)
       row = Row { ..target, number, kind: :withdrawal(entry, reason) }
       shown = describe_withdrawal(@log + [row], target)
-      @log.push(row)
-      "Recorded entry {number}: wagon {wagon.name}, entry {entry} withdrawn, {shown}"
+      if not is_dry_run { @log.push(row) }
+      start = if is_dry_run { "Dry run, nothing recorded" } else { "Recorded entry {number}" }
+      "{start}: wagon {wagon.name}, entry {entry} withdrawn, {shown}"
     }
     :list(wagon) => {
       check_wagon(@log, wagon)
@@ -341,9 +343,11 @@ pub fn random_step(edit rng: random.Rng, model: Model) -> Step {
     11..=16 => :correct(wagon, day, 20 + rng.below(3), rng.below(4) == 0)
     17 => :list(wagon)
     18..=22 => {
-      target = 1 + rng.below(model.log.size + 1)
+      // Most old tares have been replaced, so it's the recent ones that change findings.
+      reach = if rng.below(2) == 0 { model.log.size } else { min(model.log.size, 4) }
+      target = model.log.size + 1 - rng.below(reach + 1)
       owner = if rng.below(8) == 0 { wagon } else { model.log.get(target - 1)?.wagon else wagon }
-      :withdraw(owner, target, ModelReason.all[rng.below(2)])
+      :withdraw(owner, target, ModelReason.all[rng.below(2)], rng.below(4) == 0)
     }
     else => :report(
       if rng.below(2) == 0 { none } else { wagon },

@@ -32,6 +32,10 @@ pub fn withdrawal_recorded(entry: EntryNumber, id: WagonId, preview: WithdrawalP
   "Recorded entry {entry}: wagon {id}, {withdrawal_effects(preview)}"
 }
 
+pub fn withdrawal_cancelled(id: WagonId, preview: WithdrawalPreview) -> Text {
+  "Dry run, nothing recorded: wagon {id}, {withdrawal_effects(preview)}"
+}
+
 fn withdrawal_effects(preview: WithdrawalPreview) -> Text {
   match preview {
     :weighing(

@@ -196,3 +196,25 @@ test "a tare can't be withdrawn while a standing weighing has no other" {
     expect succeed("list A").contains("\n\nNo tares\n\nNo weighings\n\nEntry  Withdrew")
   })
 }
+
+test "a dry run shows what a withdrawal would do, and records nothing" {
+  entry = each(3, 4, 5)
+  with_yard(() => {
+    _ = succeed("correct A 2026-03-05 19900")
+    before = (succeed("list A"), succeed("report"))
+    shown = succeed("withdraw A {entry} Mistake --dry-run")
+    expect shown.starts_with("Dry run, nothing recorded: wagon A, entry {entry} withdrawn, ")
+    expect (succeed("list A"), succeed("report")) == before
+    expect succeed("withdraw A {entry} Mistake")
+      == shown.replace("Dry run, nothing recorded", "Recorded entry 6")
+  })
+}
+
+test "a dry run is refused just as the withdrawal would be" {
+  command = "withdraw {each("B 3", "A 1", "A 2", "A 3")} Mistake"
+  with_yard(() => {
+    _ = succeed("withdraw A 3 Mistake")
+    outcome = run_command("{command} --dry-run")
+    expect outcome.exit_code == 1 and outcome == run_command(command)
+  })
+}
