@@ -11,6 +11,7 @@ table Change | command: Str {
   tare       | "tare A 2026-03-21 21000"
   weigh      | "weigh A 2026-03-15 80100"
   correct    | "correct A 2026-03-05 20200"
+  withdraw   | "withdraw A 4 Mistyped"
 }
 
 const reads: List<Text> = ["list A", "list B", "report"]
@@ -28,6 +29,22 @@ test "two commands at once act as if one ran after the other" {
   first = each(Change.all).command
   second = each("weigh A 2026-03-15 80100", "correct A 2026-03-05 19900", "list A")
   with_yard(() => check_concurrent(first, second, reads: reads))
+}
+
+test "whatever fails, a correction is withdrawn whole or not at all" {
+  with_yard(() => {
+    _ = succeed("correct A 2026-03-05 20200")
+    check_all_or_nothing("withdraw A 5 Misread", reads: reads, ignored_files: log_files)
+  })
+}
+
+// Whichever of these comes second has to be refused.
+test "two clerks at once can't withdraw an entry twice, or leave a weighing with no tare" {
+  second = each("withdraw A 2 Twice", "withdraw A 5 Misread", "weigh A 2026-03-02 80000")
+  with_yard(() => {
+    _ = succeed("correct A 2026-03-05 20200")
+    check_concurrent("withdraw A 2 Misread", second, reads: reads)
+  })
 }
 
 test "two commands at once can start a register" {

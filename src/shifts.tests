@@ -211,6 +211,7 @@ const each_recording: List<Step> = [
   :weigh(:a, 2, :high, true),
   :weigh(:a, 2, :low, true),
   :correct(:a, 2, 20, false),
+  :withdraw(:a, 4, :typo, false),
 ]
 
 test "a clerk who does as a failed command says ends up with its entry just once" {
