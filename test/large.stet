@@ -1,10 +1,13 @@
-// Runs each command of the built program on a register with a million weighings.
+// Runs each command of the built program on a register with a million weighings, and checks
+// that ten thousand withdrawals don't slow its opening.
 import bytes
 import error
 import exec
+import io
+import random
 import system
 import time { Date }
-import rules/entries { Entry, Reading }
+import rules/entries { Entry, Reading, Withdrawal }
 import server/wal
 
 const wagon_count = 1000
@@ -32,12 +35,56 @@ fn each_entry(add: fn(Entry)) {
   }
 }
 
+const withdrawal_count = 10_000
+
+type Mistake = old_weighing | weighing_years_ahead | old_tare
+
+fn withdrawal(target: Int) -> Entry {
+  :withdrawal(Withdrawal { wagon: "W", target, reason: "Mistyped" })
+}
+
+// One wagon has all the weighings, which is the hardest case. Each day has a tare and 100 of them.
+// If there's a `mistake`, an entry is withdrawn for each day but the first.
+fn one_wagon(mistake: Mistake?, add: fn(Entry)) {
+  first_day = Date { year: 2000, month: 1, day: 1 }.day_number()
+  ahead = Date { year: 2062, month: 1, day: 1 }
+  var entries: List<Entry> = [:wagon("W", 60_000)], tare_entries = List<Int>()
+  for day in 0..=withdrawal_count {
+    date = Date.from_day_number(first_day + day)
+    entries.push(:tare(Reading { wagon: "W", date, weight: 20_000 + day % 2 }))
+    tare_entries.push(entries.size)
+    for _ in 0..100 {
+      entries.push(:weighing(Reading { wagon: "W", date, weight: 80_000 }))
+    }
+
+    if day == 0 { continue }
+
+    if mistake == :old_weighing {
+      entries.push(withdrawal(tare_entries[day / 2] + 1 + day % 2))
+    }
+
+    if mistake == :weighing_years_ahead {
+      entries.push(:weighing(Reading { wagon: "W", date: ahead, weight: 80_000 }))
+      entries.push(withdrawal(entries.size))
+    }
+  }
+
+  if mistake == :old_tare {
+    var rng = random.new(1)
+    rng.shuffle(edit tare_entries[1..])
+    for target in tare_entries[1..] { entries.push(withdrawal(target)) }
+  }
+
+  for entry in entries { add(entry) }
+}
+
 // A checkpoint is replayed like any other records, and takes one sync where they'd take a million.
-fn write_register() {
+fn write_register(entries: fn(fn(Entry))) {
+  io.remove_tree("register")
   var log = wal.open_blocking("register", "entries", _ => true)
   log.set_checkpoint_size(1)
   log.append("this makes a checkpoint due, which replaces it")
-  log.checkpoint_if_due(put => each_entry(entry => put(bytes.encode(entry))))
+  log.checkpoint_if_due(put => entries(entry => put(bytes.encode(entry))))
 }
 
 fn expect_lines(command: Command, line_count: Int, text: Str) {
@@ -49,9 +96,23 @@ fn expect_lines(command: Command, line_count: Int, text: Str) {
   }
 }
 
+// Returns the best of three times.
+fn time_to_open(program: Setting, mistake: Mistake?) -> Duration {
+  write_register(add => one_wagon(mistake, add))
+  var best = 60s
+  for _ in 0..3 {
+    start = Clock.monotonic()
+    _ = exec.output("{program} report --after 2000000", timeout: 60s)
+    best = min(best, Clock.monotonic() - start)
+  }
+
+  Console.print("{best}: one wagon, with withdrawals of {mistake?.name else "nothing"}")
+  best
+}
+
 fn main() {
   program = Env.get("PROGRAM") else fail error.other("PROGRAM isn't set")
-  write_register()
+  write_register(add => each_entry(add))
   expect_lines("{program} add NEW 60000", 1, "Recorded entry 1102001:")
   expect_lines("{program} tare W7 2026-01-01 21000", 1, "Recorded entry 1102002:")
   expect_lines("{program} weigh W7 2020-01-01 80001", 1, "OVERLOAD by 1 kg")
@@ -62,4 +123,18 @@ fn main() {
   )
   expect_lines("{program} list W7", 1109, "OVERLOAD by 100 kg")
   expect_lines("{program} report", 10_011, "RAISED")
+  expect_lines("{program} withdraw W7 1102003 Mistyped", 1, "overload cleared")
+  expect_lines(
+    "{program} withdraw W7 1102004 Mistyped",
+    13,
+    "recomputed: 1000, net loads changed: 10, findings changed: 10",
+  )
+
+  without = time_to_open(program, none)
+  for mistake in Mistake.all {
+    // The margin is for a busy machine. Moving or searching the weighings would take far longer.
+    if time_to_open(program, mistake) > without * 4 {
+      fail error.other("withdrawals of {mistake.name} slow the opening")
+    }
+  }
 }

@@ -59,9 +59,6 @@ pub fn TareHistory.find(self, entry: EntryNumber, date: Date) -> Tare? {
   if tare.entry == entry and tare.date == date { tare } else { none }
 }
 
-// Returns the date on which the next tare took over from it, which is its own if it was replaced.
-pub fn TareHistory.remove(edit self, tare: Tare) -> Date? {
-  at = position(@all, tare.entry, tare.date)
-  _ = @all.remove(at)
-  @all.get(at)?.date
+pub fn TareHistory.remove(edit self, tare: Tare) {
+  _ = @all.remove(position(@all, tare.entry, tare.date))
 }

@@ -153,25 +153,14 @@ pub fn Wagon.add_tare(edit self, tare: Tare) -> List<Recomputed> {
 
   @tares.add(tare)
   first = search.partition_point(@weighings, weighing => weighing.date < tare.date)
-  recompute(edit @weighings, first, @weighings.size, @tares, @permitted)
-}
-
-// Gives each standing weighing from `first` up to `end` the tare in force, and returns those.
-fn recompute(
-  edit weighings: List<Weighing>,
-  first: Int,
-  end: Int,
-  tares: TareHistory,
-  permitted: Kilograms,
-) -> List<Recomputed> {
   var recomputed = List<Recomputed>()
-  for at in first..end {
-    before = weighings[at]
+  for at in first..@weighings.size {
+    before = @weighings[at]
     if before.is_withdrawn { continue }
-    in_force = tares.in_force(before.date) else panic("every standing weighing has a tare")
-    after = assess(before.entry, before.date, before.gross, in_force, permitted)
+    in_force = @tares.in_force(before.date) else panic("the new tare is dated no later")
+    after = assess(before.entry, before.date, before.gross, in_force, @permitted)
     recomputed.push(Recomputed { before, after })
-    weighings[at] = after
+    @weighings[at] = after
   }
 
   recomputed
@@ -197,10 +186,10 @@ pub fn Wagon.first_to_need(self, tare: Tare) -> Weighing? {
   if earliest.date <= first.date { none } else { first }
 }
 
-// Takes back a standing entry, and returns each weighing that this changes.
+// Takes back a standing entry, and returns each weighing whose finding this changes.
 pub fn Wagon.withdraw(edit self, take withdrawn: Withdrawn) -> List<Recomputed> {
-  changed: List<Recomputed> = match withdrawn.target {
-    :weighing(weighing) => [@withdraw_weighing(weighing)]
+  changed = match withdrawn.target {
+    :weighing(weighing) => @withdraw_weighing(weighing)
     :tare(tare) => @withdraw_tare(tare)
   }
 
@@ -208,26 +197,31 @@ pub fn Wagon.withdraw(edit self, take withdrawn: Withdrawn) -> List<Recomputed> 
   changed
 }
 
-fn Wagon.withdraw_weighing(edit self, before: Weighing) -> Recomputed {
+fn Wagon.withdraw_weighing(edit self, before: Weighing) -> List<Recomputed> {
   after = Weighing { ..before, is_overloaded: false, is_withdrawn: true }
   @weighings[position(@weighings, before.entry, before.date)] = after
 
   // A withdrawn weighing that's dated years ahead mustn't stay in the way of the ones to come.
   @weighings.truncate((@weighings.find_last_where(each => not each.is_withdrawn) else -1) + 1)
-  Recomputed { before, after }
+  if before.is_overloaded { [Recomputed { before, after }] } else { [] }
 }
 
 // This visits only the weighings that had the tare, since it's done again at every opening.
 fn Wagon.withdraw_tare(edit self, tare: Tare) -> List<Recomputed> {
-  until = @tares.remove(tare)
+  @tares.remove(tare)
+  var changed = List<Recomputed>()
+  successor = @tares.in_force(tare.date) else return changed  // No standing weighing had it.
   first = search.partition_point(@weighings, weighing => weighing.date < tare.date)
-  end = search.partition_point(@weighings, weighing => if until is some(date) {
-    weighing.date < date
-  } else {
-    true
-  })
+  for at in first..@weighings.size {
+    before = @weighings[at]
+    if before.is_withdrawn { continue }
+    if before.tare != tare { break }
+    after = assess(before.entry, before.date, before.gross, successor, @permitted)
+    if after.is_overloaded != before.is_overloaded { changed.push(Recomputed { before, after }) }
+    @weighings[at] = after
+  }
 
-  recompute(edit @weighings, first, end, @tares, @permitted)
+  changed
 }
 
 // Returns each standing weighing from that date on, before and after a change to the wagon's tares.
