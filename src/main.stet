@@ -173,6 +173,26 @@ fn correct_tare(edit open: Store, reading: Reading, is_dry_run: Bool) -> Text {
 }
 
 fn withdraw(edit open: Store, withdrawal: Withdrawal, is_dry_run: Bool) -> Text {
+  claim if is_dry_run {
+    Store.record never called and identical(open.register, old open.register)
+  }
+
+  // A dry run shows the same effects as the real thing, which are those of the register's preview.
+  claim if succeeds {
+    preview = (old open.register).preview_withdrawal(withdrawal)
+    result
+      == if is_dry_run {
+        output.withdrawal_cancelled(withdrawal.wagon, preview)
+      } else {
+        output.withdrawal_recorded(open.register.entry_count, withdrawal.wagon, preview)
+      }
+  }
+
+  // It's refused just when the real thing would be.
+  claim if is_dry_run {
+    fails == ((old open.register).refusal(:withdrawal(withdrawal)) is not none)
+  }
+
   preview = open.register.preview_withdrawal(withdrawal)
   if is_dry_run {
     return output.withdrawal_cancelled(withdrawal.wagon, preview)

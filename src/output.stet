@@ -14,7 +14,7 @@ pub fn tare_recorded(entry: EntryNumber, tare: Reading) -> Text {
 }
 
 pub fn weighing_recorded(entry: EntryNumber, id: WagonId, wagon: Wagon) -> Text {
-  weighing = wagon.weighings.last_where(each => each.entry == entry)
+  weighing = wagon.weighings.last_where(each => each.entry == entry and not each.is_withdrawn)
     else panic("the weighing has just been recorded")
   "Recorded entry {weighing.entry}: wagon {id} on {weighing.date}, gross {weighing.gross} kg, "
     + "tare {weighing.tare.weight} kg, net {weighing.net} kg, {finding(weighing, wagon.permitted)}\n"

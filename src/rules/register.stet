@@ -6,7 +6,7 @@ import ./entries { Entry, Reading, WagonId, Withdrawal }
 import ./tares { EntryNumber, Kilograms, Tare, is_in_force }
 import ./wagon {
   Recomputed, Recorded, Wagon, Weighing, Withdrawn, comes_before, compare_from, is_recomputed_from,
-  is_tare_added,
+  is_tare_added, is_withdrawn_from, struck_out,
 }
 
 pub type Register {
@@ -18,14 +18,19 @@ pub type Register {
   // quickly.
   dates: List<Date?>,
 }
+  claim @dates.size == @entry_count
   claim every _, wagon in @wagons {
-    every tare in wagon.tares.all { tare.entry <= @entry_count }
-      and every weighing in wagon.weighings { weighing.entry <= @entry_count }
+    every tare in wagon.tares.all { is_dated(@dates, tare.entry, tare.date) }
+      and every weighing in wagon.weighings { is_dated(@dates, weighing.entry, weighing.date) }
   }
 
   // The whole report is in order, so it never has one change twice.
   claim every line in @changed_findings { line.cause.entry() <= @entry_count }
   claim is_in_order(@changed_findings)
+
+spec fn is_dated(dates: [Date?], entry: EntryNumber, date: Date) -> Bool {
+  1 <= entry <= dates.size and dates[entry - 1] == date
+}
 
 // An overload finding that a correction or a withdrawal raised or cleared.
 pub data ChangedFinding { wagon: WagonId, cause: Cause, weighing: Recomputed }
@@ -70,7 +75,9 @@ pub fn Register.refusal(self, entry: Entry) -> Refusal? {
     :weighing(reading) => @wagons.get(reading.wagon) is some(wagon)
       and wagon.tares.all.any(tare => tare.date <= reading.date)
     :correction(reading) => @wagons.has(reading.wagon)
-    :withdrawal(withdrawal) => @target_of(withdrawal) is not none
+    :withdrawal(withdrawal) => @wagons.get(withdrawal.wagon) is some(wagon)
+      and @target_of(withdrawal) is some(target)
+      and wagon.can_withdraw(target)
   }
 
   wagon = @wagons.get(entry.wagon_id()) else {
@@ -97,9 +104,20 @@ pub fn Register.refusal(self, entry: Entry) -> Refusal? {
 
 // Returns the entry that a withdrawal names, if it's that wagon's and is still standing.
 fn Register.target_of(self, withdrawal: Withdrawal) -> Recorded? {
+  claim if result is some(target) { is_named(self, withdrawal, target) }
+  claim every each: Recorded {
+    if is_named(self, withdrawal, each) { result is not none }
+  }
+
   if not (1 <= withdrawal.target <= @dates.size) { return none }
   wagon = try @wagons.get(withdrawal.wagon)
   wagon.find(withdrawal.target, try @dates[withdrawal.target - 1])
+}
+
+spec fn is_named(register: Register, withdrawal: Withdrawal, target: Recorded) -> Bool {
+  register.wagons.get(withdrawal.wagon) is some(wagon)
+    and wagon.is_standing(target)
+    and target.entry() == withdrawal.target
 }
 
 // If the register already says what this entry does, returns the earlier entry that said it. A
@@ -141,10 +159,13 @@ pub fn Register.apply(edit self, entry: Entry) {
       and now.permitted == permitted
       and now.weighings.is_empty()
       and now.tares.all.is_empty()
+      and now.withdrawn.is_empty()
   }
 
   // The same entry again is a repeat or is refused, so a retry after a crash adds nothing.
-  claim already_says(self, entry, @entry_count) or @refusal(entry) == :wagon_exists
+  claim already_says(self, entry, @entry_count)
+    or @refusal(entry) == :wagon_exists
+    or entry is :withdrawal(_)
 
   // A correction does just what its preview showed.
   claim if entry is :correction(reading) {
@@ -156,7 +177,16 @@ pub fn Register.apply(edit self, entry: Entry) {
     )
   }
 
-  // The report keeps what it had, and only a correction adds to it.
+  // So does a withdrawal.
+  claim if entry is :withdrawal(withdrawal) {
+    is_preview_of(
+      (old self).preview_withdrawal(withdrawal),
+      (old @wagons)[withdrawal.wagon],
+      @wagons[withdrawal.wagon],
+    )
+  }
+
+  // The report keeps what it had, and only a correction or a withdrawal adds to it.
   claim @changed_findings.size >= old @changed_findings.size
   claim @changed_findings[..old @changed_findings.size] == old @changed_findings
   claim if entry is :correction(reading) {
@@ -166,6 +196,13 @@ pub fn Register.apply(edit self, entry: Entry) {
       :correction(tare_of(reading, @entry_count)),
       (old @wagons)[reading.wagon],
       @wagons[reading.wagon],
+    )
+  } else if entry is :withdrawal(withdrawal) {
+    is_report_of_withdrawal(
+      @changed_findings[old @changed_findings.size..],
+      withdrawal.wagon,
+      (old @wagons)[withdrawal.wagon],
+      @wagons[withdrawal.wagon],
     )
   } else {
     @changed_findings == old @changed_findings
@@ -207,6 +244,8 @@ pub type WithdrawalPreview = weighing(Weighing) | tare(Tare, List<Recomputed>)
 // Returns what a withdrawal would do, if it were the next entry.
 pub fn Register.preview_withdrawal(self, withdrawal: Withdrawal) -> WithdrawalPreview
     fails Refusal {
+  claim fails == (@refusal(:withdrawal(withdrawal)) is not none)
+
   if @refusal(:withdrawal(withdrawal)) is some(refusal) { fail refusal }
   withdrawn = @withdrawn_by(withdrawal)
   match withdrawn.target {
@@ -242,6 +281,10 @@ fn correct(edit wagon: Wagon, id: WagonId, correction: Tare) -> List<ChangedFind
 }
 
 fn withdraw(edit wagon: Wagon, id: WagonId, take withdrawn: Withdrawn) -> List<ChangedFinding> {
+  proved require wagon.can_withdraw(withdrawn.target)
+  claim is_withdrawn_from(withdrawn, old wagon, wagon)
+  claim is_report_of_withdrawal(result, id, old wagon, wagon)
+
   cause = Cause.withdrawal(withdrawn.by, withdrawn.target.entry(), withdrawn.target.date())
   report_lines(id, cause, wagon.withdraw(withdrawn))
 }
@@ -283,15 +326,31 @@ spec fn is_applied(entry: Entry, number: EntryNumber, was: Wagon, now: Wagon) ->
     :tare(reading) =>
       is_tare_added(tare_of(reading, number), was, now) and now.weighings == was.weighings
     :correction(reading) => is_tare_added(tare_of(reading, number), was, now)
-    :withdrawal(_) => now.permitted == was.permitted
+    :withdrawal(withdrawal) => now.withdrawn.last() is some(withdrawn)
+      and withdrawn.by == number
+      and withdrawn.reason == withdrawal.reason
+      and withdrawn.target.entry() == withdrawal.target
+      and was.is_standing(withdrawn.target)
+      and is_withdrawn_from(withdrawn, was, now)
     :weighing(reading) => now.permitted == was.permitted
       and now.tares == was.tares
+      and now.withdrawn == was.withdrawn
       and any added in now.weighings {
         added.entry == number
           and added.date == reading.date
           and added.gross == reading.weight
+          and not added.is_withdrawn
           and is_permutation(now.weighings, was.weighings + [added])
       }
+  }
+}
+
+// It shows what the wagon's latest withdrawal took back and recomputed.
+spec fn is_preview_of(preview: WithdrawalPreview, was: Wagon, now: Wagon) -> Bool {
+  now.withdrawn.last() is some(withdrawn) and match preview {
+    :weighing(weighing) => withdrawn.target == :weighing(weighing)
+    :tare(tare, recomputed) =>
+      withdrawn.target == :tare(tare) and is_recomputed_from(tare.date, recomputed, was, now)
   }
 }
 
@@ -332,4 +391,29 @@ spec fn is_report_of(
           line.weighing.before == before and line.weighing.after == now.weighings[i]
         }
     }
+}
+
+// The same, for the wagon's latest withdrawal. If that's of a weighing, no other has changed.
+spec fn is_report_of_withdrawal(
+  report: [ChangedFinding],
+  id: WagonId,
+  was: Wagon,
+  now: Wagon,
+) -> Bool {
+  withdrawn = now.withdrawn.last() else return false
+  cause = Cause.withdrawal(withdrawn.by, withdrawn.target.entry(), withdrawn.target.date())
+  match withdrawn.target {
+    :weighing(before) => if before.is_overloaded {
+      report == [
+        ChangedFinding {
+          wagon: id,
+          cause,
+          weighing: Recomputed { before, after: struck_out(before) },
+        },
+      ]
+    } else {
+      report.size == 0
+    }
+    :tare(_) => is_report_of(report, id, cause, was, now)
+  }
 }

@@ -55,10 +55,18 @@ fn position(tares: [Tare], entry: EntryNumber, date: Date) -> Int {
 }
 
 pub fn TareHistory.find(self, entry: EntryNumber, date: Date) -> Tare? {
+  claim if result is some(tare) { @all.has(tare) and tare.entry == entry and tare.date == date }
+  claim every tare in @all {
+    if tare.entry == entry and tare.date == date { result == tare }
+  }
+
   tare = try @all.get(position(@all, entry, date))
   if tare.entry == entry and tare.date == date { tare } else { none }
 }
 
 pub fn TareHistory.remove(edit self, tare: Tare) {
+  proved require @all.has(tare)
+  claim every each: Tare { @all.has(each) == (each != tare and (old @all).has(each)) }
+
   _ = @all.remove(position(@all, tare.entry, tare.date))
 }

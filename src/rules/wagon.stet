@@ -96,11 +96,12 @@ fn assess(
 pub fn Wagon.weigh(edit self, entry: EntryNumber, date: Date, gross: Kilograms) -> Weighing? {
   proved require every other in @weighings { other.entry < entry }
   claim (result is none) == every tare in @tares.all { tare.date > date }
-  claim @permitted == old @permitted and @tares == old @tares
+  claim @permitted == old @permitted and @tares == old @tares and @withdrawn == old @withdrawn
   claim if result is some(added) {
     added.entry == entry
       and added.date == date
       and added.gross == gross
+      and not added.is_withdrawn
       and @weighings.has(added)
       and is_permutation(@weighings, old @weighings + [added])
   } else {
@@ -117,31 +118,61 @@ pub data Recomputed { before: Weighing, after: Weighing }
 
 pub fn Recomputed.changes_finding(self) -> Bool { @before.is_overloaded != @after.is_overloaded }
 
-// The wagon has gained just that tare. No weighing is lost, what the weighbridge recorded isn't
-// altered, and a weighing from before the tare's date isn't touched at all.
+// No weighing is lost, what the weighbridge recorded isn't altered, and a weighing that's withdrawn
+// or is from before that date isn't touched at all.
+spec fn keeps_weighings(date: Date, was: [Weighing], now: [Weighing]) -> Bool {
+  now.size == was.size and every i, before in was {
+    after = now[i]
+    after.entry == before.entry
+      and after.date == before.date
+      and after.gross == before.gross
+      and after.is_withdrawn == before.is_withdrawn
+      and (is_reached(date, before) or after == before)
+  }
+}
+
+spec fn is_reached(date: Date, weighing: Weighing) -> Bool {
+  weighing.date >= date and not weighing.is_withdrawn
+}
+
+// The wagon has gained just that tare.
 pub spec fn is_tare_added(tare: Tare, was: Wagon, now: Wagon) -> Bool {
   now.permitted == was.permitted
-    and now.weighings.size == was.weighings.size
+    and now.withdrawn == was.withdrawn
+    and keeps_weighings(tare.date, was.weighings, now.weighings)
     and every each: Tare {
       now.tares.all.has(each) == (each == tare or was.tares.all.has(each))
     }
-    and every i, before in was.weighings {
-      after = now.weighings[i]
-      after.entry == before.entry
-        and after.date == before.date
-        and after.gross == before.gross
-        and (before.date >= tare.date or after == before)
+}
+
+// The list has some of the weighings, once each and in order, as they were and as they are now.
+spec fn are_pairs(list: [Recomputed], was: [Weighing], now: [Weighing]) -> Bool {
+  now.size == was.size
+    and every each in list {
+      any i, before in was { each.before == before and each.after == now[i] }
+    }
+    and every i in 0..list.size {
+      every j in i + 1..list.size { comes_before(list[i].before, list[j].before) }
     }
 }
 
-// The list has each weighing from that date on, in order, as it was and as it is now.
+// The list has just the standing weighings from that date on.
 pub spec fn is_recomputed_from(date: Date, list: [Recomputed], was: Wagon, now: Wagon) -> Bool {
-  first = was.weighings.size - list.size
-  first >= 0
-    and now.weighings.size == was.weighings.size
-    and every i, before in was.weighings { (before.date >= date) == (i >= first) }
-    and every i, each in list {
-      each.before == was.weighings[first + i] and each.after == now.weighings[first + i]
+  opaque
+  are_pairs(list, was.weighings, now.weighings)
+    and every each in list { is_reached(date, each.before) }
+    and every i, before in was.weighings {
+      if is_reached(date, before) { list.has(Recomputed { before, after: now.weighings[i] }) }
+    }
+}
+
+// The list has just the weighings whose findings differ.
+pub spec fn are_changes(list: [Recomputed], was: Wagon, now: Wagon) -> Bool {
+  are_pairs(list, was.weighings, now.weighings)
+    and every each in list { each.before.is_overloaded != each.after.is_overloaded }
+    and every i, before in was.weighings {
+      after = now.weighings[i]
+      if before.is_overloaded != after.is_overloaded { list.has(Recomputed { before, after }) }
     }
 }
 
@@ -155,6 +186,19 @@ pub fn Wagon.add_tare(edit self, tare: Tare) -> List<Recomputed> {
   first = search.partition_point(@weighings, weighing => weighing.date < tare.date)
   var recomputed = List<Recomputed>()
   for at in first..@weighings.size {
+    // The standing weighings from `first` up to `at` are in the result, and the rest are still as
+    // they were.
+    invariant recomputed.size <= at - first
+    invariant are_pairs(recomputed, (old @weighings)[..at], @weighings[..at])
+    invariant every each in recomputed { is_reached(tare.date, each.before) }
+    invariant every i, was in old @weighings {
+      if first <= i < at and not was.is_withdrawn {
+        recomputed.has(Recomputed { before: was, after: @weighings[i] })
+      } else {
+        @weighings[i] == was
+      }
+    }
+
     before = @weighings[at]
     if before.is_withdrawn { continue }
     in_force = @tares.in_force(before.date) else panic("the new tare is dated no later")
@@ -171,8 +215,78 @@ fn position(weighings: [Weighing], entry: EntryNumber, date: Date) -> Int {
   weighings.partition_point(each => each.date < date or (each.date == date and each.entry < entry))
 }
 
+pub spec fn Wagon.is_standing(self, recorded: Recorded) -> Bool {
+  match recorded {
+    :weighing(weighing) => @weighings.has(weighing) and not weighing.is_withdrawn
+    :tare(tare) => @tares.all.has(tare)
+  }
+}
+
+// Without that tare, the weighing would be left standing with none in force.
+pub spec fn Wagon.needs(self, weighing: Weighing, tare: Tare) -> Bool {
+  not weighing.is_withdrawn
+    and every other in @tares.all { other == tare or other.date > weighing.date }
+}
+
+pub spec fn Wagon.can_withdraw(self, target: Recorded) -> Bool {
+  @is_standing(target)
+    and if target is :tare(tare) {
+      every weighing in @weighings { not @needs(weighing, tare) }
+    }
+}
+
+// The wagon has lost just that entry, and has a note of it.
+pub spec fn is_withdrawn_from(withdrawn: Withdrawn, was: Wagon, now: Wagon) -> Bool {
+  now.permitted == was.permitted
+    and now.withdrawn == was.withdrawn + [withdrawn]
+    and is_taken_out(withdrawn.target, was, now)
+}
+
+spec fn is_taken_out(target: Recorded, was: Wagon, now: Wagon) -> Bool {
+  match target {
+    :weighing(weighing) => now.tares == was.tares
+      and now.weighings.size <= was.weighings.size
+      and every i, before in was.weighings {
+        if before == weighing {
+          i >= now.weighings.size or now.weighings[i] == struck_out(weighing)
+        } else if i < now.weighings.size {
+          now.weighings[i] == before
+        } else {
+          before.is_withdrawn
+        }
+      }
+    :tare(tare) => keeps_weighings(tare.date, was.weighings, now.weighings) and every each: Tare {
+      now.tares.all.has(each) == (each != tare and was.tares.all.has(each))
+    }
+  }
+}
+
+pub spec fn struck_out(weighing: Weighing) -> Weighing {
+  Weighing { ..weighing, is_overloaded: false, is_withdrawn: true }
+}
+
+// The list has just the findings that withdrawing the target raised or cleared.
+pub spec fn are_changes_by(target: Recorded, list: [Recomputed], was: Wagon, now: Wagon) -> Bool {
+  match target {
+    :weighing(before) => if before.is_overloaded {
+      list == [Recomputed { before, after: struck_out(before) }]
+    } else {
+      list.size == 0
+    }
+    :tare(_) => are_changes(list, was, now)
+  }
+}
+
 // Returns the standing weighing or tare with that entry and date.
 pub fn Wagon.find(self, entry: EntryNumber, date: Date) -> Recorded? {
+  claim if result is some(found) {
+    @is_standing(found) and found.entry() == entry and found.date() == date
+  }
+
+  claim every each: Recorded {
+    if @is_standing(each) and each.entry() == entry and each.date() == date { result is not none }
+  }
+
   if @tares.find(entry, date) is some(tare) { return :tare(tare) }
   weighing = try @weighings.get(position(@weighings, entry, date))
   if weighing.entry != entry or weighing.date != date or weighing.is_withdrawn { return none }
@@ -181,6 +295,11 @@ pub fn Wagon.find(self, entry: EntryNumber, date: Date) -> Recorded? {
 
 // Returns the first standing weighing that would have no tare in force without this one.
 pub fn Wagon.first_to_need(self, tare: Tare) -> Weighing? {
+  claim if result is some(first) { @weighings.has(first) and @needs(first, tare) }
+  claim every weighing in @weighings {
+    if @needs(weighing, tare) { result is some(first) and not comes_before(weighing, first) }
+  }
+
   first = try @weighings.first_where(weighing => not weighing.is_withdrawn)
   earliest = @tares.all.first_where(other => other != tare) else return first
   if earliest.date <= first.date { none } else { first }
@@ -188,6 +307,10 @@ pub fn Wagon.first_to_need(self, tare: Tare) -> Weighing? {
 
 // Takes back a standing entry, and returns each weighing whose finding this changes.
 pub fn Wagon.withdraw(edit self, take withdrawn: Withdrawn) -> List<Recomputed> {
+  proved require @can_withdraw(withdrawn.target)
+  claim is_withdrawn_from(withdrawn, old self, self)
+  claim are_changes_by(withdrawn.target, result, old self, self)
+
   changed = match withdrawn.target {
     :weighing(weighing) => @withdraw_weighing(weighing)
     :tare(tare) => @withdraw_tare(tare)
@@ -198,6 +321,11 @@ pub fn Wagon.withdraw(edit self, take withdrawn: Withdrawn) -> List<Recomputed> 
 }
 
 fn Wagon.withdraw_weighing(edit self, before: Weighing) -> List<Recomputed> {
+  proved require @can_withdraw(:weighing(before))
+  claim @permitted == old @permitted and @withdrawn == old @withdrawn
+  claim is_taken_out(:weighing(before), old self, self)
+  claim are_changes_by(:weighing(before), result, old self, self)
+
   after = Weighing { ..before, is_overloaded: false, is_withdrawn: true }
   @weighings[position(@weighings, before.entry, before.date)] = after
 
@@ -208,11 +336,35 @@ fn Wagon.withdraw_weighing(edit self, before: Weighing) -> List<Recomputed> {
 
 // This visits only the weighings that had the tare, since it's done again at every opening.
 fn Wagon.withdraw_tare(edit self, tare: Tare) -> List<Recomputed> {
+  proved require @can_withdraw(:tare(tare))
+  claim @permitted == old @permitted and @withdrawn == old @withdrawn
+  claim is_taken_out(:tare(tare), old self, self)
+  claim are_changes(result, old self, self)
+
   @tares.remove(tare)
   var changed = List<Recomputed>()
   successor = @tares.in_force(tare.date) else return changed  // No standing weighing had it.
   first = search.partition_point(@weighings, weighing => weighing.date < tare.date)
   for at in first..@weighings.size {
+    // The standing weighings from `first` up to `at` have gone from the tare to its successor, and
+    // the rest are still as they were.
+    invariant every i, was in old @weighings {
+      if first <= i < at and not was.is_withdrawn {
+        was.tare == tare
+          and @weighings[i] == assess(was.entry, was.date, was.gross, successor, @permitted)
+      } else {
+        @weighings[i] == was
+      }
+    }
+
+    invariant are_pairs(changed, (old @weighings)[..at], @weighings[..at])
+    invariant every each in changed { each.before.is_overloaded != each.after.is_overloaded }
+    invariant every i, was in old @weighings {
+      if was.is_overloaded != @weighings[i].is_overloaded {
+        changed.has(Recomputed { before: was, after: @weighings[i] })
+      }
+    }
+
     before = @weighings[at]
     if before.is_withdrawn { continue }
     if before.tare != tare { break }
@@ -226,8 +378,19 @@ fn Wagon.withdraw_tare(edit self, tare: Tare) -> List<Recomputed> {
 
 // Returns each standing weighing from that date on, before and after a change to the wagon's tares.
 pub fn compare_from(date: Date, was: Wagon, now: Wagon) -> List<Recomputed> {
+  proved require now.weighings.size == was.weighings.size
+  claim is_recomputed_from(date, result, was, now)
+
   var compared = List<Recomputed>()
   for at, before in was.weighings {
+    invariant are_pairs(compared, was.weighings[..at], now.weighings[..at])
+    invariant every each in compared { is_reached(date, each.before) }
+    invariant every i, each in was.weighings[..at] {
+      if is_reached(date, each) {
+        compared.has(Recomputed { before: each, after: now.weighings[i] })
+      }
+    }
+
     if before.date >= date and not before.is_withdrawn {
       compared.push(Recomputed { before, after: now.weighings[at] })
     }

@@ -179,6 +179,7 @@ pub fn Store.begin_correction(self, reading: Reading) -> Correction {
 // Returns once the correction is safe on disk. It's one record in the log, however many weighings
 // it recomputes, so a crash can't leave it half done.
 pub fn Store.commit(edit self, take correction: Correction) {
+  proved require @register.preview(correction.reading) returns _
   proved require correction.recomputed == @register.preview(correction.reading)
 
   // It recomputes the weighings just as the clerk was shown.
