@@ -22,6 +22,7 @@ pub type Register {
   claim every _, wagon in @wagons {
     every tare in wagon.tares.all { is_dated(@dates, tare.entry, tare.date) }
       and every weighing in wagon.weighings { is_dated(@dates, weighing.entry, weighing.date) }
+      and every each in wagon.withdrawn { each.target.entry() <= @entry_count }
   }
 
   // The whole report is in order, so it never has one change twice.
@@ -76,8 +77,16 @@ pub fn Register.refusal(self, entry: Entry) -> Refusal? {
       and wagon.tares.all.any(tare => tare.date <= reading.date)
     :correction(reading) => @wagons.has(reading.wagon)
     :withdrawal(withdrawal) => @wagons.get(withdrawal.wagon) is some(wagon)
-      and @target_of(withdrawal) is some(target)
-      and wagon.can_withdraw(target)
+      and any target: Recorded {
+        target.entry() == withdrawal.target and wagon.can_withdraw(target)
+      }
+  }
+
+  // An entry that's already withdrawn is refused as such, with the number of its withdrawal.
+  claim if entry is :withdrawal(withdrawal) and @wagons.get(withdrawal.wagon) is some(wagon) {
+    every each in wagon.withdrawn {
+      if each.target.entry() == withdrawal.target { result == :already_withdrawn(each.by) }
+    }
   }
 
   wagon = @wagons.get(entry.wagon_id()) else {
@@ -165,7 +174,7 @@ pub fn Register.apply(edit self, entry: Entry) {
   // The same entry again is a repeat or is refused, so a retry after a crash adds nothing.
   claim already_says(self, entry, @entry_count)
     or @refusal(entry) == :wagon_exists
-    or entry is :withdrawal(_)
+    or @refusal(entry) == :already_withdrawn(@entry_count)
 
   // A correction does just what its preview showed.
   claim if entry is :correction(reading) {
@@ -273,7 +282,7 @@ fn tare_of(reading: Reading, entry: EntryNumber) -> Tare {
 }
 
 fn correct(edit wagon: Wagon, id: WagonId, correction: Tare) -> List<ChangedFinding> {
-  proved require every tare in wagon.tares.all { tare.entry < correction.entry }
+  proved require wagon.is_older_than(correction.entry)
   claim is_tare_added(correction, old wagon, wagon)
   claim is_report_of(result, id, :correction(correction), old wagon, wagon)
 
@@ -317,6 +326,37 @@ pub proof fn repeat_changes_no_load(register: Register, reading: Reading, was: W
   require register.wagons.get(reading.wagon) == was
   require is_tare_added(tare_of(reading, register.next_entry()), was, now)
   claim every i, before in was.weighings { now.weighings[i].net == before.net }
+}
+
+// Whatever the entry is, nothing that a wagon had vanishes or has its figures altered.
+pub proof fn nothing_vanishes(
+  entry: Entry,
+  number: EntryNumber,
+  was: Wagon,
+  now: Wagon,
+  had: Recorded,
+) {
+  require is_applied(entry, number, was, now)
+  require is_listed(was, had)
+  claim is_listed(now, had)
+}
+
+// The wagon has an entry of that kind, number, date and weight, standing or withdrawn.
+spec fn is_listed(wagon: Wagon, recorded: Recorded) -> Bool {
+  match recorded {
+    :tare(tare) => wagon.tares.all.has(tare)
+      or any each in wagon.withdrawn { each.target == recorded }
+    :weighing(weighing) => any each in wagon.weighings {
+      not each.is_withdrawn and has_figures_of(each, weighing)
+    }
+      or any each in wagon.withdrawn {
+        each.target is :weighing(kept) and has_figures_of(kept, weighing)
+      }
+  }
+}
+
+spec fn has_figures_of(a: Weighing, b: Weighing) -> Bool {
+  a.entry == b.entry and a.date == b.date and a.gross == b.gross
 }
 
 // What an entry does to a wagon that's already in the register.

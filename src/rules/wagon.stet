@@ -71,6 +71,36 @@ pub type Wagon {
     every j in i + 1..@weighings.size { comes_before(@weighings[i], @weighings[j]) }
   }
 
+  // No entry is there twice, whether it's standing or withdrawn.
+  claim every tare in @tares.all {
+    every other in @tares.all { other.entry != tare.entry or other == tare }
+      and every weighing in @weighings { weighing.entry != tare.entry }
+  }
+
+  claim every weighing in @weighings {
+    every other in @weighings { other.entry != weighing.entry or other == weighing }
+  }
+
+  claim every each in @withdrawn {
+    every tare in @tares.all { tare.entry != each.target.entry() }
+      and every weighing in @weighings {
+        weighing.is_withdrawn or weighing.entry != each.target.entry()
+      }
+  }
+
+  claim every i in 0..@withdrawn.size {
+    every j in i + 1..@withdrawn.size {
+      @withdrawn[i].target.entry() != @withdrawn[j].target.entry()
+    }
+  }
+
+// All of the wagon's weighings, tares and withdrawn entries were recorded before that entry.
+pub spec fn Wagon.is_older_than(self, entry: EntryNumber) -> Bool {
+  every tare in @tares.all { tare.entry < entry }
+    and every weighing in @weighings { weighing.entry < entry }
+    and every each in @withdrawn { each.target.entry() < entry }
+}
+
 // Weighings go by date, and those of one date in the order that they were confirmed.
 pub spec fn comes_before(a: Weighing, b: Weighing) -> Bool {
   a.date < b.date or (a.date == b.date and a.entry < b.entry)
@@ -94,7 +124,7 @@ fn assess(
 // Adds a weighing after any others of its date. Returns none, and changes nothing, if no tare is in
 // force on that date.
 pub fn Wagon.weigh(edit self, entry: EntryNumber, date: Date, gross: Kilograms) -> Weighing? {
-  proved require every other in @weighings { other.entry < entry }
+  proved require @is_older_than(entry)
   claim (result is none) == every tare in @tares.all { tare.date > date }
   claim @permitted == old @permitted and @tares == old @tares and @withdrawn == old @withdrawn
   claim if result is some(added) {
@@ -178,7 +208,7 @@ pub spec fn are_changes(list: [Recomputed], was: Wagon, now: Wagon) -> Bool {
 
 // Adds a tare, and recomputes and returns every standing weighing on or after its date.
 pub fn Wagon.add_tare(edit self, tare: Tare) -> List<Recomputed> {
-  proved require every other in @tares.all { other.entry < tare.entry }
+  proved require @is_older_than(tare.entry)
   claim is_tare_added(tare, old self, self)
   claim is_recomputed_from(tare.date, result, old self, self)
 
