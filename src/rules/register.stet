@@ -3,6 +3,7 @@ pub module
 
 import time { Date }
 import ./entries { Entry, Reading, WagonId, Withdrawal }
+import ./entry_dates { EntryDates }
 import ./tares { EntryNumber, Kilograms, Tare, is_in_force }
 import ./wagon {
   Recomputed, Recorded, Wagon, Weighing, Withdrawn, comes_before, compare_from, is_recomputed_from,
@@ -13,25 +14,22 @@ pub type Register {
   pub readonly wagons: Map<WagonId, Wagon>,
   pub readonly entry_count: Int,
   pub readonly changed_findings: List<ChangedFinding>,
-
-  // Each entry's date, from entry 1 on. A wagon keeps its entries by date, so this finds one
-  // quickly.
-  dates: List<Date?>,
+  dates: EntryDates,
 }
-  claim @dates.size == @entry_count
+  claim @dates.count() == @entry_count
   claim every _, wagon in @wagons {
-    every tare in wagon.tares.all { is_dated(@dates, tare.entry, tare.date) }
-      and every weighing in wagon.weighings { is_dated(@dates, weighing.entry, weighing.date) }
+    every tare in wagon.tares.all {
+      tare.entry <= @entry_count and @dates.has(tare.entry, tare.date)
+    }
+      and every weighing in wagon.weighings {
+        weighing.entry <= @entry_count and @dates.has(weighing.entry, weighing.date)
+      }
       and every each in wagon.withdrawn { each.target.entry() <= @entry_count }
   }
 
   // The whole report is in order, so it never has one change twice.
   claim every line in @changed_findings { line.cause.entry() <= @entry_count }
   claim is_in_order(@changed_findings)
-
-spec fn is_dated(dates: [Date?], entry: EntryNumber, date: Date) -> Bool {
-  1 <= entry <= dates.size and dates[entry - 1] == date
-}
 
 // An overload finding that a correction or a withdrawal raised or cleared.
 pub data ChangedFinding { wagon: WagonId, cause: Cause, weighing: Recomputed }
@@ -59,7 +57,7 @@ pub type Refusal =
 pub fn Register.new() -> Register {
   claim result.wagons.is_empty() and result.entry_count == 0 and result.changed_findings.is_empty()
 
-  Register { wagons: Map(), entry_count: 0, changed_findings: [], dates: [] }
+  Register { wagons: Map(), entry_count: 0, changed_findings: [], dates: EntryDates.new() }
 }
 
 pub fn Register.next_entry(self) -> EntryNumber {
@@ -118,9 +116,8 @@ fn Register.target_of(self, withdrawal: Withdrawal) -> Recorded? {
     if is_named(self, withdrawal, each) { result is not none }
   }
 
-  if not (1 <= withdrawal.target <= @dates.size) { return none }
   wagon = try @wagons.get(withdrawal.wagon)
-  wagon.find(withdrawal.target, try @dates[withdrawal.target - 1])
+  wagon.find(withdrawal.target, try @dates.get(withdrawal.target))
 }
 
 spec fn is_named(register: Register, withdrawal: Withdrawal, target: Recorded) -> Bool {
