@@ -2,7 +2,7 @@
 
 Keeps a rail yard's wagons, tares and gross weighings in files that survive a power cut. It works
 out each weighing's net load and overload finding, and recomputes them when a tare is corrected
-after the fact.
+after the fact. A mistaken entry can be withdrawn, and stays on show.
 
 Build it with `stet build -o tmp/wagons`, and put that file on your PATH.
 
@@ -35,19 +35,32 @@ Dates are YYYY-MM-DD, and weights are whole kilograms.
     $ wagons report
     Correction  Wagon  Effective    Tare  Weighing  Date        Old net  New net  Overload
              5  W1     2026-03-10  19800         4  2026-03-18    59950    60150  RAISED
+    $ wagons withdraw W1 5 "Meant for W2"
+    Recorded entry 6: wagon W1, entry 5 withdrawn, tare 19800 kg from 2026-03-10
+    Weighings recomputed: 1, net loads changed: 1, findings changed: 1
+    Weighing  Date        Old net  New net  Overload
+           4  2026-03-18    60150    59950  cleared
 
 - **The tare in force** on a day is the one with the latest date up to that day. If several have
   that date, it's the last one recorded. A weighing with no tare in force is refused.
 - **`tare`** never changes a weighing, so it's refused if the wagon has one on or after its date.
   Use **`correct`** for that. With `--dry-run`, it shows what would change and records nothing.
-- **`report`** has a line for each time that a correction raised or cleared a finding.
-  `wagons report W1 --after 5` shows just one wagon's, and only for corrections after entry 5.
+- **`withdraw WAGON ENTRY REASON`** takes back a weighing, a tare or a correction, which then counts
+  for nothing. Entries that aren't withdrawn are *standing*. Each weighing takes the standing tare in
+  force, which may be one that had been replaced, and a tare can't be withdrawn if a standing
+  weighing has no other. `list` shows withdrawn entries in a third table, with their reasons. To
+  undo a withdrawal, enter the figures again. It has `--dry-run` too.
+- **`report`** has a line for each time that a correction or a withdrawal raised or cleared a
+  finding. `wagons report W1 --after 5` shows just one wagon's, and only those made after entry 5.
+  For a withdrawal, Correction is its number, Effective is the withdrawn entry's date, and Tare is
+  the weighing's tare afterward. A withdrawn weighing has the tare that it had, and no new net load.
 - **After a crash,** run the command that was cut off again. If it had got through, you're told so
   and nothing is added. For the same reason, a real second weighing with the same wagon, date and
   weight needs `--again`. That turns the check off, so look at `list` before you repeat one of those.
 - **The files** are in ./register, or the folder given by `--register`. The first `add` creates them,
   and only that user's account can read the entries. Commands that run at once take turns. To make
-  a backup, copy the whole folder while no command is running.
+  a backup, copy the whole folder while no command is running. Once a register has a withdrawal,
+  a version of the program from before `withdraw` takes it for damaged.
 - **If entries are lost,** as when a file is cut short, every command stops and says how many are
   left. Restore a backup. Or remove the file `confirmed`, which counts them, and enter the lost ones
   again.
@@ -63,7 +76,9 @@ Dates are YYYY-MM-DD, and weights are whole kilograms.
 | 141 | Done, but the output went to a pipe that was closed. |
 
 Every command replays the whole register. With a million weighings, that takes about 0.6 s and
-110 MB of memory. If they were entered newest first, with many corrections, it takes about 6 s.
+115 MB of memory. If they were entered newest first, with many corrections, it takes about 6 s.
+Ten thousand withdrawals add about 0.1 s. A withdrawn tare does cost time for each weighing that had
+it, so a thousand withdrawals that each change a million net loads would add several seconds.
 
 ## The code
 src/rules has the tare rules, and does no I/O. src/storage keeps the entries in a write-ahead log.
@@ -72,15 +87,21 @@ NOTES.md has the open questions about the spec.
 
 ## What's proved
 For the register in memory, after any sequence of entries:
-- Every net load is the gross weight minus the tare in force on the weighing's date, and a weighing
-  has an overload finding exactly when its net load exceeds the permitted load.
-- A correction touches no weighing from before its date, and no other wagon. No entry loses a
-  weighing, or alters its date or gross weight. A plain tare changes no weighing at all.
-- A correction adds to the report every finding that it changed, once, and no other. Nothing already
-  in the report is altered. It goes by correction, then by the weighing's date, then by its entry.
-- An entry counts as a repeat exactly when the wagon has a weighing, or a tare that hasn't been
-  replaced, with the same date and weight. So an entry that's made twice in a row is noticed, and a
-  correction that's turned away as a repeat would have changed no net load.
+- Every standing weighing has a standing tare in force on its date, and its net load is its gross
+  weight minus that tare. It has an overload finding exactly when that exceeds the permitted load.
+- A correction touches no weighing from before its date, and no other wagon. A plain tare changes no
+  weighing at all.
+- A withdrawal is accepted exactly when it names a standing entry of its wagon, and leaves every
+  standing weighing a tare. It takes out just that entry, and touches no standing weighing from
+  before that entry's date, and no other wagon. A second try is refused with the first one's number.
+- A wagon keeps each weighing, tare and correction exactly once, standing or withdrawn, with its date
+  and weight unaltered. That `list` prints each of them is only tested.
+- A correction or a withdrawal adds to the report every finding that it changed, once, and no other.
+  Nothing already in the report is altered. It goes by correction or withdrawal, then by the
+  weighing's date, then by its entry.
+- An entry counts as a repeat exactly when the wagon has a standing weighing, or a standing tare that
+  isn't replaced, with the same date and weight. So an entry that's made twice in a row is noticed,
+  and a correction that's turned away as a repeat would have changed no net load.
 
 For a command, from when its arguments have been read until it has the text to print:
 - It records at most one entry, with the figures that it was given, and succeeds only once the log
@@ -89,8 +110,9 @@ For a command, from when its arguments have been read until it has the text to p
 - It logs the entry only if the rules accept it, in a form that reads back the same, and changes
   the register in memory only once the log has confirmed it.
 - What `correct` shows, with or without `--dry-run`, is made from exactly the weighings that the
-  correction recomputes, as they are before and after it. Counting them and laying them out is only
-  tested.
+  correction recomputes, as they are before and after it. What `withdraw` shows is made from the
+  entry that it takes back and, for a tare, the standing weighings from its date on, before and
+  after. Counting them and laying them out is only tested.
 - Replaying a saved entry applies it just as it was saved, unless the rules reject it. That opening
   the register replays every entry once and in order, and stops at a rejected one, is only tested.
 
@@ -112,3 +134,4 @@ the permitted load again as it's printed.
 - **The command line and all that's printed,** including the reason for a refusal and which lines
   `report WAGON` and `--after` pick. Every command is compared with a slow model of the spec.
 - **Commands that overlap.**
+- **The time to open** a million weighings on one wagon, with and without ten thousand withdrawals.
