@@ -38,10 +38,10 @@ pub fn withdrawal_cancelled(id: WagonId, preview: WithdrawalPreview) -> Text {
 
 fn withdrawal_effects(preview: WithdrawalPreview) -> Text {
   match preview {
-    :weighing(
-      weighing
-    ) => "entry {weighing.entry} withdrawn, gross {weighing.gross} kg on {weighing.date}"
-      + if weighing.is_overloaded { ", overload cleared\n" } else { "\n" }
+    :weighing(weighing) => {
+      cleared = if weighing.is_overloaded { ", overload cleared" } else { "" }
+      "entry {weighing.entry} withdrawn, gross {weighing.gross} kg on {weighing.date}{cleared}\n"
+    }
     :tare(tare, recomputed) =>
       "entry {tare.entry} withdrawn, tare {tare.weight} kg from {tare.date}\n" + effects(recomputed)
   }
@@ -72,12 +72,10 @@ fn report_cells(line: ChangedFinding) -> List<Text> {
   match line.cause {
     :correction(tare) =>
       ["{tare.entry}", line.wagon, "{tare.date}", "{tare.weight}"] + change_cells(line.weighing)
-    :withdrawal(entry, target, date) => [
-      "{entry}",
-      line.wagon,
-      "{date}",
-      "{line.weighing.after.tare.weight}",
-    ] + change_cells(line.weighing, note: ", entry {target} withdrawn")
+    :withdrawal(entry, target, date) => {
+      changes = change_cells(line.weighing, note: ", entry {target} withdrawn")
+      ["{entry}", line.wagon, "{date}", "{line.weighing.after.tare.weight}"] + changes
+    }
   }
 }
 

@@ -13,7 +13,8 @@ pub data Weighing {
   tare: Tare,
   net: Int,  // This is negative if the gross weight is below the tare.
   is_overloaded: Bool,
-  // If so, it has no finding, and keeps the tare and net load that it last had.
+
+  // A withdrawn weighing has no finding, and keeps the tare and net load that it last had.
   is_withdrawn: Bool,
 }
 
@@ -46,7 +47,7 @@ pub type Wagon {
   pub readonly weighings: List<Weighing>,
   pub readonly withdrawn: List<Withdrawn>,  // The oldest withdrawal is first.
 }
-  // A net load is the gross weight minus the tare in force on the weighing's date.
+  // A standing weighing's net load is its gross weight minus the tare in force on its date.
   claim every weighing in @weighings {
     (weighing.is_withdrawn or is_in_force(@tares.all, weighing.tare, weighing.date))
       and weighing.net == weighing.gross - weighing.tare.weight
@@ -58,6 +59,7 @@ pub type Wagon {
     weighing.is_overloaded == (not weighing.is_withdrawn and weighing.net > @permitted)
   }
 
+  // The latest standing weighing is found without a search.
   claim if @weighings.last() is some(last) { not last.is_withdrawn }
 
   // Whatever its tares are, a wagon is never said to carry all that it weighs, or found overloaded
