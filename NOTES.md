@@ -1,26 +1,30 @@
 # Notes
 
 ## Open questions about the spec
-1. **How is a mistyped permitted load put right?** An `add` can't be withdrawn, so the load stays for
-   good, and the wagon has to be added again under another id. The alternative is an entry that
-   corrects a permitted load, and recomputes the wagon's findings.
+1. **Should `permit` itself show the findings that it changes,** as `correct` and `withdraw` do? Its
+   ticket gives one line of output, and doesn't mention findings. So it prints just that line, and
+   the findings that it raises or clears go in `report`, since none may change unnoticed.
 
 ## Rules that must always hold
 An entry that isn't withdrawn is *standing*.
 1. Every standing weighing has a tare in force. Its net load is its gross weight minus the standing
    tare in force on its date, in whole kilograms. A withdrawn entry counts for nothing.
 2. A standing weighing has an overload finding exactly when its net load exceeds the wagon's
-   permitted load.
+   permitted load. That's the figure from its latest `permit`, if any, whatever the weighing's date.
 3. A correction recomputes every standing weighing of its wagon on or after its date, and touches no
    other.
-4. No finding changes unnoticed: the report has every finding that a correction or a withdrawal
-   changed, and nothing else. It never loses a line, even about an entry that's since withdrawn.
+4. No finding changes unnoticed: the report has every finding that a correction, a withdrawal or a
+   `permit` changed, and nothing else. It never loses a line, even about an entry that's since
+   withdrawn.
 5. After a crash, the register holds exactly what was confirmed, in the order it was confirmed.
 6. A confirmed entry is never lost in silence, and a crash never makes the register report a loss.
 7. An entry that's refused or cancelled leaves no trace, and no entry can stop the register opening.
 8. Nothing vanishes. Each weighing, tare and correction ever recorded is in its wagon's `list` exactly
    once, standing or withdrawn.
 9. A withdrawal changes no other wagon, and no weighing dated before the entry that it withdraws.
+10. A `permit` alters no gross weight, tare or net load, and no other wagon.
+11. A `permit` that has printed "Recorded" survives a crash. One that was cut off and is run again is
+    recorded just once.
 
 ## Other rules
 - An entry is confirmed once it's safe on disk, and "Recorded" is only printed after that. So the one
@@ -46,6 +50,7 @@ An entry that isn't withdrawn is *standing*.
 - When a tare is withdrawn, "recomputed" counts the standing weighings on or after its date, even
   those that have another tare.
 - Withdrawing a weighing adds a line to the report only if it was overloaded.
+- `list` names a wagon's latest `permit` even if that went back to the figure from `add`.
 - An entry number that's too large for 64 bits is a mistake in the command line, as such a weight is.
 - If the count of entries is damaged or can't be saved, the command warns and carries on. A register
   with no count gets one from its next command.
