@@ -40,6 +40,7 @@ pub data Withdrawn { target: Recorded, by: EntryNumber, reason: Text }
 
 pub type Wagon {
   pub readonly permitted: Kilograms,
+  pub readonly latest_permit: EntryNumber?,  // This is none until the permitted load is put right.
   pub readonly tares: TareHistory,
 
   // A withdrawn weighing stays here while a standing one follows it. Taking it out would move all
@@ -109,7 +110,7 @@ pub spec fn comes_before(a: Weighing, b: Weighing) -> Bool {
 }
 
 pub fn Wagon.new(permitted: Kilograms) -> Wagon {
-  Wagon { permitted, tares: TareHistory.new(), weighings: [], withdrawn: [] }
+  Wagon { permitted, latest_permit: none, tares: TareHistory.new(), weighings: [], withdrawn: [] }
 }
 
 fn assess(
@@ -402,6 +403,23 @@ fn Wagon.withdraw_tare(edit self, tare: Tare) -> List<Recomputed> {
     if before.tare != tare { break }
     after = assess(before.entry, before.date, before.gross, successor, @permitted)
     if after.is_overloaded != before.is_overloaded { changed.push(Recomputed { before, after }) }
+    @weighings[at] = after
+  }
+
+  changed
+}
+
+// Replaces the permitted load, for weighings of any date, and returns each whose finding changes.
+pub fn Wagon.permit(edit self, entry: EntryNumber, permitted: Kilograms) -> List<Recomputed> {
+  @permitted = permitted
+  @latest_permit = entry
+  var changed = List<Recomputed>()
+  for at in 0..@weighings.size {
+    before = @weighings[at]
+    if before.is_withdrawn { continue }
+    after = assess(before.entry, before.date, before.gross, before.tare, permitted)
+    if after.is_overloaded == before.is_overloaded { continue }
+    changed.push(Recomputed { before, after })
     @weighings[at] = after
   }
 

@@ -59,3 +59,22 @@ test "the extreme weights don't overflow" {
   _ = wagon.add_tare(Tare { entry: 1, date: march(1), weight: Int.max_value() })
   expect wagon.weigh(2, march(1), 1)?.net == 1 - Int.max_value()
 }
+
+test "a new permitted load changes the findings of every date, and no net load" {
+  var wagon = full_wagon()
+  _ = wagon.weigh(5, march(7), 79_999)
+  expect wagon.permit(6, 59_999).map(each => each.after.entry) == [3, 4, 2]
+  expect wagon.findings() == [true, false, true, true]
+  expect wagon.permit(7, 1).map(each => each.after.entry) == [5]
+  expect wagon.permit(8, Int.max_value()).size == 4
+  expect wagon.findings() == [false, false, false, false]
+  expect wagon.nets() == [60_000, 59_999, 60_000, 60_000]
+  expect wagon.latest_permit == 8
+}
+
+test "a lower permitted load raises no finding on a withdrawn weighing" {
+  var wagon = full_wagon()
+  _ = wagon.withdraw(Withdrawn { target: :weighing(wagon.weighings[1]), by: 5, reason: "Twice" })
+  expect wagon.permit(6, 1).map(each => each.after.entry) == [3, 2]
+  expect wagon.findings() == [true, false, true]
+}
