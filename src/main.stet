@@ -22,6 +22,8 @@ data Options {
 type Command =
   // add a wagon, with its permitted load
   | add(wagon: NewWagonId, permitted_kg: Kilograms)
+  // put right a wagon's permitted load, and reassess all of its weighings
+  | permit(wagon: WagonId, permitted_kg: Kilograms)
   // record a tare that's dated after all of the wagon's weighings
   | tare(wagon: WagonId, date: Date, tare_kg: Kilograms)
   // record a gross weighing
@@ -32,7 +34,7 @@ type Command =
   | withdraw(wagon: WagonId, entry: Target, reason: Reason, DryRunOptions)
   // list a wagon's tares and weighings, with net loads and findings
   | list(wagon: WagonId)
-  // print the findings that corrections and withdrawals have changed, for one wagon or for all
+  // print the findings that corrections, withdrawals and permits changed, for one wagon or all
   | report(wagon: WagonId?, ReportOptions)
 
 // A WagonId only rules out ASCII spaces at its ends. It can't be made stricter, since a register
@@ -50,7 +52,7 @@ data DryRunOptions {
 }
 
 data ReportOptions {
-  after: Size = 0,  // leave out the corrections and withdrawals up to this entry
+  after: Size = 0,  // leave out the corrections, withdrawals and permits up to this entry
 }
 
 Options is cli.Cli { register as "-r --register FOLDER", command as "COMMAND" }
@@ -58,7 +60,7 @@ ReportOptions is cli.Cli { after as "--after ENTRY" }
 
 spec fn is_recording(command: Command) -> Bool {
   match command {
-    :add(_, _) | :tare(_, _, _) | :weigh(_, _, _, _) => true
+    :add(_, _) | :permit(_, _) | :tare(_, _, _) | :weigh(_, _, _, _) => true
     :correct(_, _, _, options) | :withdraw(_, _, _, options) => not options.dry_run
     :list(_) | :report(_, _) => false
   }
@@ -68,6 +70,7 @@ spec fn is_recording(command: Command) -> Bool {
 spec fn is_about(entry: Entry, command: Command) -> Bool {
   match command {
     :add(id, permitted) => entry == :wagon(id, permitted)
+    :permit(id, permitted) => entry == :permit(id, permitted)
     :tare(wagon, date, weight) => entry == :tare(Reading { wagon, date, weight })
     :weigh(wagon, date, weight, _) => entry == :weighing(Reading { wagon, date, weight })
     :correct(wagon, date, weight, _) => entry == :correction(Reading { wagon, date, weight })
@@ -101,6 +104,7 @@ fn run(folder: Path, command: Command) -> Text {
 
   match command {
     :add(id, permitted) => add_wagon(folder, id, permitted)
+    :permit(id, permitted) => record_permit(folder, id, permitted)
     :tare(wagon, date, weight) => record_tare(folder, Reading { wagon, date, weight })
     :weigh(wagon, date, weight, options) =>
       record_weighing(folder, Reading { wagon, date, weight }, options.again)
@@ -122,6 +126,14 @@ fn add_wagon(folder: Path, id: WagonId, permitted: Kilograms) -> Text {
   store.change(folder, (edit open) => {
     open.add_wagon(id, permitted)
     output.wagon_added(open.register.entry_count, id, permitted)
+  })
+}
+
+fn record_permit(folder: Path, id: WagonId, permitted: Kilograms) -> Text {
+  store.change(folder, (edit open) => {
+    was = open.register.wagons.get(id)?.permitted else fail Refusal.unknown_wagon
+    open.record_permit(id, permitted)
+    output.permit_recorded(open.register.entry_count, id, was, permitted)
   })
 }
 
@@ -243,13 +255,14 @@ table explain(refusal: Refusal) -> Text {
   :unknown_target           => "that entry isn't one of the wagon's weighings, tares or corrections"
   :already_withdrawn(by)    => "that's already withdrawn, by entry {by}"
   :tare_is_needed(weighing) => "the weighing in entry {weighing} would have no tare, so first record one with `correct`"
+  :already_permitted        => "that's already the wagon's permitted load"
 }
 
 fn explain_repeat(repeat: Repeat) -> Text {
   advice = match repeat.entry {
     :weighing(_) => ". If it's a second weighing with the same result, add --again"
     :correction(_) => ". `report` shows any findings that it changed"
-    :wagon(_, _) | :tare(_) | :withdrawal(_) => ""
+    :wagon(_, _) | :tare(_) | :withdrawal(_) | :permit(_, _) => ""
   }
 
   "that's already recorded, as entry {repeat.earlier}{advice}"

@@ -9,6 +9,10 @@ pub fn wagon_added(entry: EntryNumber, id: WagonId, permitted: Kilograms) -> Tex
   "Recorded entry {entry}: wagon {id}, permitted load {permitted} kg\n"
 }
 
+pub fn permit_recorded(entry: EntryNumber, id: WagonId, was: Kilograms, now: Kilograms) -> Text {
+  "Recorded entry {entry}: wagon {id}, permitted load corrected from {was} kg to {now} kg\n"
+}
+
 pub fn tare_recorded(entry: EntryNumber, tare: Reading) -> Text {
   "Recorded entry {entry}: wagon {tare.wagon}, tare {tare.weight} kg from {tare.date}\n"
 }
@@ -76,6 +80,10 @@ fn report_cells(line: ChangedFinding) -> List<Text> {
       changes = change_cells(line.weighing, note: ", entry {target} withdrawn")
       ["{entry}", line.wagon, "{date}", "{line.weighing.after.tare.weight}"] + changes
     }
+    :permit(entry, permitted) => {
+      changes = change_cells(line.weighing, note: ", permitted load {permitted} kg")
+      ["{entry}", line.wagon, "-", "{line.weighing.after.tare.weight}"] + changes
+    }
   }
 }
 
@@ -105,7 +113,9 @@ fn finding(weighing: Weighing, permitted: Kilograms) -> Text {
 }
 
 pub fn listing(id: WagonId, wagon: Wagon) -> Text {
-  "Wagon {id}, permitted load {wagon.permitted} kg\n\n{tare_table(wagon)}\n{weighing_table(wagon)}"
+  note = if wagon.latest_permit is some(entry) { " (corrected by entry {entry})" } else { "" }
+  "Wagon {id}, permitted load {wagon.permitted} kg{note}\n\n"
+    + "{tare_table(wagon)}\n{weighing_table(wagon)}"
     + if wagon.withdrawn.is_empty() { "" } else { "\n{withdrawal_table(wagon.withdrawn)}" }
 }
 

@@ -34,12 +34,13 @@ pub type Entry =
   | weighing(Reading)
   | correction(Reading)
   | withdrawal(Withdrawal)
+  | permit(id: WagonId, permitted: Kilograms)
 
 pub Entry is Bytes { is_saved = true }
 
 pub fn Entry.wagon_id(self) -> WagonId {
   match self {
-    :wagon(id, _) => id
+    :wagon(id, _) | :permit(id, _) => id
     :tare(reading) | :weighing(reading) | :correction(reading) => reading.wagon
     :withdrawal(withdrawal) => withdrawal.wagon
   }
@@ -48,7 +49,7 @@ pub fn Entry.wagon_id(self) -> WagonId {
 pub fn Entry.date(self) -> Date? {
   match self {
     :tare(reading) | :weighing(reading) | :correction(reading) => reading.date
-    :wagon(_, _) | :withdrawal(_) => none
+    :wagon(_, _) | :withdrawal(_) | :permit(_, _) => none
   }
 }
 

@@ -29,7 +29,7 @@ pub fn EntryDates.get(self, entry: EntryNumber) -> Date? {
   Date.from_day_number(try @days[entry - 1])
 }
 
-// Adds the next entry's date. A wagon's own entry and a withdrawal have none.
+// Adds the next entry's date. A wagon's own entry, a withdrawal and a permit have none.
 pub fn EntryDates.push(edit self, date: Date?) {
   claim @count() == (old self).count() + 1
   claim if date is some(added) { @has(@count(), added) }

@@ -7,7 +7,7 @@ import ./entry_dates { EntryDates }
 import ./tares { EntryNumber, Kilograms, Tare, is_in_force }
 import ./wagon {
   Recomputed, Recorded, Wagon, Weighing, Withdrawn, comes_before, compare_from, is_recomputed_from,
-  is_tare_added, is_withdrawn_from, struck_out,
+  is_permit_applied, is_tare_added, is_withdrawn_from, struck_out,
 }
 
 pub type Register {
@@ -31,17 +31,18 @@ pub type Register {
   claim every line in @changed_findings { line.cause.entry() <= @entry_count }
   claim is_in_order(@changed_findings)
 
-// An overload finding that a correction or a withdrawal raised or cleared.
+// An overload finding that a correction, a withdrawal or a permit raised or cleared.
 pub data ChangedFinding { wagon: WagonId, cause: Cause, weighing: Recomputed }
 
 pub type Cause =
   | correction(Tare)
   | withdrawal(entry: EntryNumber, target: EntryNumber, target_date: Date)
+  | permit(entry: EntryNumber, permitted: Kilograms)
 
 pub fn Cause.entry(self) -> EntryNumber {
   match self {
     :correction(tare) => tare.entry
-    :withdrawal(entry, _, _) => entry
+    :withdrawal(entry, _, _) | :permit(entry, _) => entry
   }
 }
 
@@ -53,6 +54,7 @@ pub type Refusal =
   | unknown_target
   | already_withdrawn(by: EntryNumber)
   | tare_is_needed(weighing: EntryNumber)
+  | already_permitted
 
 pub fn Register.new() -> Register {
   claim result.wagons.is_empty() and result.entry_count == 0 and result.changed_findings.is_empty()
@@ -78,6 +80,7 @@ pub fn Register.refusal(self, entry: Entry) -> Refusal? {
       and any target: Recorded {
         target.entry() == withdrawal.target and wagon.can_withdraw(target)
       }
+    :permit(id, permitted) => @wagons.get(id) is some(wagon) and wagon.permitted != permitted
   }
 
   // An entry that's already withdrawn is refused as such, with the number of its withdrawal.
@@ -96,7 +99,8 @@ pub fn Register.refusal(self, entry: Entry) -> Refusal? {
     :tare(reading) if wagon.weighings.last() is some(last) and last.date >= reading.date =>
       :tare_is_late
     :weighing(reading) if wagon.tares.in_force(reading.date) is none => :no_tare_in_force
-    :tare(_) | :weighing(_) | :correction(_) => none
+    :permit(_, permitted) if permitted == wagon.permitted => :already_permitted
+    :tare(_) | :weighing(_) | :correction(_) | :permit(_, _) => none
     :withdrawal(withdrawal) => match @target_of(withdrawal) {
       some(:weighing(_)) => none
       some(:tare(tare)) => :tare_is_needed((try wagon.first_to_need(tare)).entry)
@@ -137,7 +141,7 @@ pub fn Register.earlier_copy(self, entry: Entry) -> EntryNumber? {
 
   wagon = try @wagons.get(entry.wagon_id())
   match entry {
-    :wagon(_, _) | :withdrawal(_) => none  // `refusal` turns away a repeat of either.
+    :wagon(_, _) | :withdrawal(_) | :permit(_, _) => none  // `refusal` turns away their repeats.
     :weighing(reading) => wagon.weighings.last_where(
       each => each.date == reading.date and each.gross == reading.weight and not each.is_withdrawn
     )?.entry
@@ -172,6 +176,7 @@ pub fn Register.apply(edit self, entry: Entry) {
   claim already_says(self, entry, @entry_count)
     or @refusal(entry) == :wagon_exists
     or @refusal(entry) == :already_withdrawn(@entry_count)
+    or @refusal(entry) == :already_permitted
 
   // A correction does just what its preview showed.
   claim if entry is :correction(reading) {
@@ -192,7 +197,7 @@ pub fn Register.apply(edit self, entry: Entry) {
     )
   }
 
-  // The report keeps what it had, and only a correction or a withdrawal adds to it.
+  // The report keeps what it had, and only a correction, a withdrawal or a permit adds to it.
   claim @changed_findings.size >= old @changed_findings.size
   claim @changed_findings[..old @changed_findings.size] == old @changed_findings
   claim if entry is :correction(reading) {
@@ -210,6 +215,14 @@ pub fn Register.apply(edit self, entry: Entry) {
       (old @wagons)[withdrawal.wagon],
       @wagons[withdrawal.wagon],
     )
+  } else if entry is :permit(id, permitted) {
+    is_report_of(
+      @changed_findings[old @changed_findings.size..],
+      id,
+      :permit(@entry_count, permitted),
+      (old @wagons)[id],
+      @wagons[id],
+    )
   } else {
     @changed_findings == old @changed_findings
   }
@@ -226,6 +239,10 @@ pub fn Register.apply(edit self, entry: Entry) {
     :withdrawal(withdrawal) => {
       withdrawn = @withdrawn_by(withdrawal)
       changed = withdraw(edit @wagons[withdrawal.wagon], withdrawal.wagon, withdrawn)
+      @changed_findings.append(changed)
+    }
+    :permit(id, permitted) => {
+      changed = permit(edit @wagons[id], id, number, permitted)
       @changed_findings.append(changed)
     }
   }
@@ -295,6 +312,15 @@ fn withdraw(edit wagon: Wagon, id: WagonId, take withdrawn: Withdrawn) -> List<C
   report_lines(id, cause, wagon.withdraw(withdrawn))
 }
 
+fn permit(
+  edit wagon: Wagon,
+  id: WagonId,
+  entry: EntryNumber,
+  permitted: Kilograms,
+) -> List<ChangedFinding> {
+  report_lines(id, :permit(entry, permitted), wagon.permit(entry, permitted))
+}
+
 fn report_lines(id: WagonId, cause: Cause, recomputed: [Recomputed]) -> List<ChangedFinding> {
   recomputed
     .filter(weighing => weighing.changes_finding())
@@ -305,7 +331,7 @@ fn report_lines(id: WagonId, cause: Cause, recomputed: [Recomputed]) -> List<Cha
 // withdrawn.
 spec fn already_says(register: Register, entry: Entry, number: EntryNumber) -> Bool {
   register.wagons.get(entry.wagon_id()) is some(wagon) and match entry {
-    :wagon(_, _) | :withdrawal(_) => false
+    :wagon(_, _) | :withdrawal(_) | :permit(_, _) => false
     :weighing(reading) => any each in wagon.weighings {
       each.entry == number
         and each.date == reading.date
@@ -363,6 +389,7 @@ spec fn is_applied(entry: Entry, number: EntryNumber, was: Wagon, now: Wagon) ->
     :tare(reading) =>
       is_tare_added(tare_of(reading, number), was, now) and now.weighings == was.weighings
     :correction(reading) => is_tare_added(tare_of(reading, number), was, now)
+    :permit(_, permitted) => is_permit_applied(number, permitted, was, now)
     :withdrawal(withdrawal) => now.withdrawn.last() is some(withdrawn)
       and withdrawn.by == number
       and withdrawn.reason == withdrawal.reason

@@ -409,6 +409,23 @@ fn Wagon.withdraw_tare(edit self, tare: Tare) -> List<Recomputed> {
   changed
 }
 
+// The wagon has that permitted load from that entry, and nothing else differs but its findings.
+pub spec fn is_permit_applied(
+  entry: EntryNumber,
+  permitted: Kilograms,
+  was: Wagon,
+  now: Wagon,
+) -> Bool {
+  now.permitted == permitted
+    and now.latest_permit == entry
+    and now.tares == was.tares
+    and now.withdrawn == was.withdrawn
+    and now.weighings.size == was.weighings.size
+    and every i, before in was.weighings {
+      now.weighings[i] == Weighing { ..before, is_overloaded: now.weighings[i].is_overloaded }
+    }
+}
+
 // Replaces the permitted load, for weighings of any date, and returns each whose finding changes.
 pub fn Wagon.permit(edit self, entry: EntryNumber, permitted: Kilograms) -> List<Recomputed> {
   @permitted = permitted

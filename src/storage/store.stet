@@ -164,6 +164,10 @@ pub fn Store.record_withdrawal(edit self, withdrawal: Withdrawal) {
   @record(:withdrawal(withdrawal))
 }
 
+pub fn Store.record_permit(edit self, id: WagonId, permitted: Kilograms) {
+  @record(:permit(id, permitted))
+}
+
 // A correction that has been worked out but not recorded. It has to be committed or cancelled, and
 // committing one is the only way to record a correction.
 pub unique type Correction {
