@@ -7,7 +7,7 @@ import ./scenes { with_tool }
 with scenarios
 
 // With so few values, entries often share a date, and loads often land on the permitted load.
-pub table ModelWagon | permitted: Int {
+pub table ModelWagon | first_load: Int {
   a                  | 10
   b                  | 11
   c                  | 12
@@ -23,12 +23,14 @@ pub table Gross | kg: Int {
 
 pub type Day = Int where 1 <= it <= 4
 pub type TareWeight = Int where 20 <= it <= 22
+pub type Load = Int where 9 <= it <= 12
 pub type After = Int where 0 <= it <= 60
 pub type Target = Int where 1 <= it <= 400
 pub type ModelReason = typo | twice
 
 pub type Step =
   | add(ModelWagon)
+  | permit(ModelWagon, Load)
   | tare(ModelWagon, Day, TareWeight)
   | weigh(ModelWagon, Day, Gross, again: Bool)
   | correct(ModelWagon, Day, TareWeight, is_dry_run: Bool)
@@ -38,7 +40,8 @@ pub type Step =
 
 pub fn Step.command(self) -> Text {
   match self {
-    :add(wagon) => "add {wagon.name} {wagon.permitted}"
+    :add(wagon) => "add {wagon.name} {wagon.first_load}"
+    :permit(wagon, kg) => "permit {wagon.name} {kg}"
     :tare(wagon, day, kg) => "tare {wagon.name} {date(day)} {kg}"
     :weigh(wagon, day, gross, again) =>
       "weigh {wagon.name} {date(day)} {gross.kg} {if again { "--again" } else { "" }}"
@@ -53,9 +56,9 @@ pub fn Step.command(self) -> Text {
 
 fn date(day: Int) -> Text { "2026-03-0{day}" }
 
-// A wagon's own entry has day 0, and its permitted load as `kg`. A withdrawal has its target's day
-// and weight.
-type Kind = wagon | tare | weighing | withdrawal(target: Int, ModelReason)
+// A wagon's own entry and a permit have day 0, and the permitted load as `kg`. A withdrawal has its
+// target's day and weight.
+type Kind = wagon | permit | tare | weighing | withdrawal(target: Int, ModelReason)
 type Row { number: Int, kind: Kind, wagon: ModelWagon, day: Int, kg: Int }
 
 pub type Model { log: List<Row> }
@@ -81,8 +84,16 @@ fn net_load(log: [Row], weighing: Row) -> Int {
   weighing.kg - (latest_tare(log, weighing.wagon, weighing.day) else panic("no tare")).kg
 }
 
-fn finding(net: Int, wagon: ModelWagon) -> Text {
-  if net > wagon.permitted { return "OVERLOAD by {net - wagon.permitted} kg" }
+fn permitted_load(log: [Row], wagon: ModelWagon) -> Int {
+  rows_of(log, :permit, wagon).last()?.kg else wagon.first_load
+}
+
+fn is_overloaded(log: [Row], weighing: Row) -> Bool {
+  net_load(log, weighing) > permitted_load(log, weighing.wagon)
+}
+
+fn finding(net: Int, permitted: Int) -> Text {
+  if net > permitted { return "OVERLOAD by {net - permitted} kg" }
   if net < 0 { "below tare" } else { "ok" }
 }
 
@@ -100,7 +111,7 @@ fn changes(log: [Row], cause: Row) -> List<Change> {
     was = net_load(before, weighing)
     start = "{weighing.number} {date(weighing.day)} {was}"
     if withdrawal_of(after, weighing.number) is not none {
-      if was > cause.wagon.permitted {
+      if is_overloaded(before, weighing) {
         lines.push(Change { tare: weighing.kg - was, cells: "{start} - cleared" })
       }
 
@@ -108,8 +119,8 @@ fn changes(log: [Row], cause: Row) -> List<Change> {
     }
 
     now = net_load(after, weighing)
-    if (was > cause.wagon.permitted) == (now > cause.wagon.permitted) { continue }
-    change = if now > cause.wagon.permitted { "RAISED" } else { "cleared" }
+    if is_overloaded(before, weighing) == is_overloaded(after, weighing) { continue }
+    change = if is_overloaded(after, weighing) { "RAISED" } else { "cleared" }
     lines.push(Change { tare: weighing.kg - now, cells: "{start} {now} {change}" })
   }
 
@@ -136,9 +147,10 @@ fn listing(log: [Row], wagon: ModelWagon) -> Text {
     "{tare.number} {date(tare.day)} {tare.kg}{note}\n"
   })
 
+  permitted = permitted_load(log, wagon)
   weighings = rows_of(log, :weighing, wagon).map(row => {
     net = net_load(log, row)
-    "{row.number} {date(row.day)} {row.kg} {row.kg - net} {net} {finding(net, wagon)}\n"
+    "{row.number} {date(row.day)} {row.kg} {row.kg - net} {net} {finding(net, permitted)}\n"
   })
 
   var withdrawals = List<Text>()
@@ -149,7 +161,8 @@ fn listing(log: [Row], wagon: ModelWagon) -> Text {
     }
   }
 
-  "Wagon {wagon.name}, permitted load {wagon.permitted} kg\n\n"
+  corrected = rows_of(log, :permit, wagon).last().map(row => " (corrected by entry {row.number})")
+  "Wagon {wagon.name}, permitted load {permitted} kg{corrected else ""}\n\n"
     + table_or("No tares\n", "Entry From Tare\n", tares)
     + "\n"
     + table_or("No weighings\n", "Entry Date Gross Tare Net Finding\n", weighings)
@@ -161,10 +174,13 @@ fn report(log: [Row], only: ModelWagon?, after: Int) -> Text {
   for row in log[min(after, log.size)..] {
     if row.wagon != (only else row.wagon) { continue }
     for change in changes(log, row) {
-      start = "{row.number} {row.wagon.name} {date(row.day)}"
+      start =
+        "{row.number} {row.wagon.name} {if row.kind is :permit { "-" } else { date(row.day) }}"
       lines.push(
         if row.kind is :withdrawal(target, _) {
           "{start} {change.tare} {change.cells}, entry {target} withdrawn\n"
+        } else if row.kind is :permit {
+          "{start} {change.tare} {change.cells}, permitted load {row.kg} kg\n"
         } else {
           "{start} {row.kg} {change.cells}\n"
         }
@@ -220,7 +236,7 @@ fn describe_withdrawal(log: [Row], target: Row) -> Text {
     return "tare {target.kg} kg from {date(target.day)}\n{effects(log, log[log.size - 1])}"
   }
 
-  was_overloaded = net_load(log[..log.size - 1], target) > target.wagon.permitted
+  was_overloaded = is_overloaded(log[..log.size - 1], target)
   "gross {target.kg} kg on {date(target.day)}{if was_overloaded { ", overload cleared" } else { "" }}\n"
 }
 
@@ -233,8 +249,18 @@ fn Model.carry_out(edit self, step: Step) -> Text {
         fail Refused { reason: "that wagon is already in the register" }
       }
 
-      @log.push(Row { number, kind: :wagon, wagon, day: 0, kg: wagon.permitted })
-      "Recorded entry {number}: wagon {wagon.name}, permitted load {wagon.permitted} kg\n"
+      @log.push(Row { number, kind: :wagon, wagon, day: 0, kg: wagon.first_load })
+      "Recorded entry {number}: wagon {wagon.name}, permitted load {wagon.first_load} kg\n"
+    }
+    :permit(wagon, kg) => {
+      check_wagon(@log, wagon)
+      was = permitted_load(@log, wagon)
+      if kg == was {
+        fail Refused { reason: "that's already the wagon's permitted load" }
+      }
+
+      @log.push(Row { number, kind: :permit, wagon, day: 0, kg })
+      "Recorded entry {number}: wagon {wagon.name}, permitted load corrected from {was} kg to {kg} kg\n"
     }
     :tare(wagon, day, kg) => {
       check_wagon(@log, wagon)
@@ -264,7 +290,7 @@ fn Model.carry_out(edit self, step: Step) -> Text {
       @log.push(Row { number, kind: :weighing, wagon, day, kg: gross.kg })
       net = gross.kg - tare.kg
       "Recorded entry {number}: wagon {wagon.name} on {date(day)}, gross {gross.kg} kg, "
-        + "tare {tare.kg} kg, net {net} kg, {finding(net, wagon)}\n"
+        + "tare {tare.kg} kg, net {net} kg, {finding(net, permitted_load(@log, wagon))}\n"
     }
     :correct(wagon, day, kg, is_dry_run) => {
       check_wagon(@log, wagon)
@@ -336,7 +362,7 @@ fn compare_with_model(steps: [Step]) -> Text {
 pub fn random_step(edit rng: random.Rng, model: Model) -> Step {
   wagon: ModelWagon = if rng.below(10) == 0 { :c } else { ModelWagon.all[rng.below(2)] }
   day = 1 + rng.below(4)
-  match rng.below(25) {
+  match rng.below(29) {
     0 => :add(wagon)
     1..=3 => :tare(wagon, day, 20 + rng.below(3))
     4..=10 => :weigh(wagon, day, Gross.all[rng.below(5)], rng.below(3) == 0)
@@ -349,6 +375,8 @@ pub fn random_step(edit rng: random.Rng, model: Model) -> Step {
       owner = if rng.below(8) == 0 { wagon } else { model.log.get(target - 1)?.wagon else wagon }
       :withdraw(owner, target, ModelReason.all[rng.below(2)], rng.below(4) == 0)
     }
+    23..=24 => :permit(wagon, 9 + rng.below(4))
+    25..=26 => :withdraw(wagon, latest_tare(model.log, wagon, day)?.number else 1, :typo, false)
     else => :report(
       if rng.below(2) == 0 { none } else { wagon },
       if rng.below(3) == 0 { none } else { rng.below(61) },
@@ -379,7 +407,15 @@ test "the command agrees with the model over a long shift" {
     }
 
     for words in [
-      "overload cleared", "- cleared", "RAISED, entry", "already withdrawn", "isn't one of",
+      "overload cleared",
+      "- cleared",
+      "RAISED, entry",
+      "already withdrawn",
+      "isn't one of",
+      "RAISED, permitted",
+      "cleared, permitted",
+      "already the wagon's",
+      "(corrected by",
     ] {
       expect printed.contains(words)
     }
