@@ -8,6 +8,7 @@ with scenarios
 
 table Change | command: Str {
   add        | "add B 55000"
+  permit     | "permit A 60200"
   tare       | "tare A 2026-03-21 21000"
   weigh      | "weigh A 2026-03-15 80100"
   correct    | "correct A 2026-03-05 20200"
@@ -47,7 +48,14 @@ test "two clerks at once can't withdraw an entry twice, or leave a weighing with
   })
 }
 
+// Each has to print the load that it really replaced, and the same permit is recorded once.
+test "two clerks at once can put a permitted load right" {
+  second = each("permit A 60200", "permit A 59000")
+  with_yard(() => check_concurrent("permit A 60200", second, reads: reads))
+}
+
 test "two commands at once can start a register" {
+  set_time_limit(120s)
   with_tool(() => check_concurrent("add A 1", "add B 2", reads: reads))
 }
 

@@ -134,6 +134,20 @@ test "a second failure, anywhere in the recovery or the retry, loses and repeats
   })
 }
 
+test "a permit that's confirmed survives a power cut, and one that's cut off is recorded once" {
+  fault = Fault { kind: each(FaultKind.all), after: each(0..=changes_to_record), seed: each(0..3) }
+  with_tool(() => {
+    var model = copy start_shift().possible[0]
+    step = Step.permit(:a, 9)
+    _ = model.run(step)
+
+    if run_with_fault(step, fault)?.exit_code != 0 { expect run_step(step).exit_code is 0 | 1 }
+    power_loss()
+    for read in all_reads { expect run_step(read) == model.run(read) }
+    expect run_step(:add(:c)) == model.run(:add(:c))
+  })
+}
+
 test "through a shift of failures, the register has what was confirmed, in that order" (seed: u32) {
   var rng = random.new(seed)
   with_tool(() => {
@@ -206,6 +220,7 @@ test "a clerk isn't told just to run a weighing with --again a second time" {
 
 const each_recording: List<Step> = [
   :add(:c),
+  :permit(:a, 9),
   :tare(:a, 3, 22),
   :weigh(:a, 2, :high, false),
   :weigh(:a, 2, :high, true),
