@@ -129,6 +129,8 @@ fn main() {
     13,
     "recomputed: 1000, net loads changed: 10, findings changed: 10",
   )
+  expect_lines("{program} permit W7 59999", 1, "corrected from 60000 kg to 59999 kg")
+  expect_lines("{program} report --after 1102006", 991, "RAISED, permitted load 59999 kg")
 
   without = time_to_open(program, none)
   for mistake in Mistake.all {
@@ -137,4 +139,10 @@ fn main() {
       fail error.other("withdrawals of {mistake.name} slow the opening")
     }
   }
+
+  // The most that a permit can do is to change every finding in the register.
+  write_register(add => one_wagon(none, add))
+  expect_lines("{program} permit W 6000", 1, "corrected from 60000 kg to 6000 kg")
+  expect_lines("{program} permit W 60000", 1, "corrected from 6000 kg to 60000 kg")
+  expect_lines("{program} report --after 1010103", 1_000_101, "cleared, permitted load 60000 kg")
 }
