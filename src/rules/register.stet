@@ -6,8 +6,8 @@ import ./entries { Entry, Reading, WagonId, Withdrawal }
 import ./entry_dates { EntryDates }
 import ./tares { EntryNumber, Kilograms, Tare, is_in_force }
 import ./wagon {
-  Recomputed, Recorded, Wagon, Weighing, Withdrawn, comes_before, compare_from, is_recomputed_from,
-  is_permit_applied, is_tare_added, is_withdrawn_from, struck_out,
+  Recomputed, Recorded, Wagon, Weighing, Withdrawn, comes_before, compare_from, has_same_load,
+  is_recomputed_from, is_permit_applied, is_tare_added, is_withdrawn_from, struck_out,
 }
 
 pub type Register {
@@ -167,6 +167,7 @@ pub fn Register.apply(edit self, entry: Entry) {
     some(was) => is_applied(entry, @entry_count, was, now)
     none => entry is :wagon(_, permitted)
       and now.permitted == permitted
+      and now.latest_permit is none
       and now.weighings.is_empty()
       and now.tares.all.is_empty()
       and now.withdrawn.is_empty()
@@ -318,6 +319,9 @@ fn permit(
   entry: EntryNumber,
   permitted: Kilograms,
 ) -> List<ChangedFinding> {
+  claim is_permit_applied(entry, permitted, old wagon, wagon)
+  claim is_report_of(result, id, :permit(entry, permitted), old wagon, wagon)
+
   report_lines(id, :permit(entry, permitted), wagon.permit(entry, permitted))
 }
 
@@ -396,7 +400,7 @@ spec fn is_applied(entry: Entry, number: EntryNumber, was: Wagon, now: Wagon) ->
       and withdrawn.target.entry() == withdrawal.target
       and was.is_standing(withdrawn.target)
       and is_withdrawn_from(withdrawn, was, now)
-    :weighing(reading) => now.permitted == was.permitted
+    :weighing(reading) => has_same_load(was, now)
       and now.tares == was.tares
       and now.withdrawn == was.withdrawn
       and any added in now.weighings {

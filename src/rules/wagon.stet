@@ -109,6 +109,11 @@ pub spec fn comes_before(a: Weighing, b: Weighing) -> Bool {
   a.date < b.date or (a.date == b.date and a.entry < b.entry)
 }
 
+// The permitted load is the same, and comes from the same entry.
+pub spec fn has_same_load(was: Wagon, now: Wagon) -> Bool {
+  now.permitted == was.permitted and now.latest_permit == was.latest_permit
+}
+
 pub fn Wagon.new(permitted: Kilograms) -> Wagon {
   Wagon { permitted, latest_permit: none, tares: TareHistory.new(), weighings: [], withdrawn: [] }
 }
@@ -129,7 +134,7 @@ fn assess(
 pub fn Wagon.weigh(edit self, entry: EntryNumber, date: Date, gross: Kilograms) -> Weighing? {
   proved require @is_older_than(entry)
   claim (result is none) == every tare in @tares.all { tare.date > date }
-  claim @permitted == old @permitted and @tares == old @tares and @withdrawn == old @withdrawn
+  claim has_same_load(old self, self) and @tares == old @tares and @withdrawn == old @withdrawn
   claim if result is some(added) {
     added.entry == entry
       and added.date == date
@@ -170,7 +175,7 @@ spec fn is_reached(date: Date, weighing: Weighing) -> Bool {
 
 // The wagon has gained just that tare.
 pub spec fn is_tare_added(tare: Tare, was: Wagon, now: Wagon) -> Bool {
-  now.permitted == was.permitted
+  has_same_load(was, now)
     and now.withdrawn == was.withdrawn
     and keeps_weighings(tare.date, was.weighings, now.weighings)
     and every each: Tare {
@@ -270,7 +275,7 @@ pub spec fn Wagon.can_withdraw(self, target: Recorded) -> Bool {
 
 // The wagon has lost just that entry, and has a note of it.
 pub spec fn is_withdrawn_from(withdrawn: Withdrawn, was: Wagon, now: Wagon) -> Bool {
-  now.permitted == was.permitted
+  has_same_load(was, now)
     and now.withdrawn == was.withdrawn + [withdrawn]
     and is_taken_out(withdrawn.target, was, now)
 }
@@ -355,7 +360,7 @@ pub fn Wagon.withdraw(edit self, take withdrawn: Withdrawn) -> List<Recomputed> 
 
 fn Wagon.withdraw_weighing(edit self, before: Weighing) -> List<Recomputed> {
   proved require @can_withdraw(:weighing(before))
-  claim @permitted == old @permitted and @withdrawn == old @withdrawn
+  claim has_same_load(old self, self) and @withdrawn == old @withdrawn
   claim is_taken_out(:weighing(before), old self, self)
   claim are_changes_by(:weighing(before), result, old self, self)
 
@@ -370,7 +375,7 @@ fn Wagon.withdraw_weighing(edit self, before: Weighing) -> List<Recomputed> {
 // This visits only the weighings that had the tare, since it's done again at every opening.
 fn Wagon.withdraw_tare(edit self, tare: Tare) -> List<Recomputed> {
   proved require @can_withdraw(:tare(tare))
-  claim @permitted == old @permitted and @withdrawn == old @withdrawn
+  claim has_same_load(old self, self) and @withdrawn == old @withdrawn
   claim is_taken_out(:tare(tare), old self, self)
   claim are_changes(result, old self, self)
 
@@ -428,10 +433,34 @@ pub spec fn is_permit_applied(
 
 // Replaces the permitted load, for weighings of any date, and returns each whose finding changes.
 pub fn Wagon.permit(edit self, entry: EntryNumber, permitted: Kilograms) -> List<Recomputed> {
+  claim is_permit_applied(entry, permitted, old self, self)
+  claim are_changes(result, old self, self)
+
+  // A higher load never raises a finding, and a lower one never clears one.
+  claim every each in result { each.after.is_overloaded == (permitted < old @permitted) }
+
   @permitted = permitted
   @latest_permit = entry
   var changed = List<Recomputed>()
   for at in 0..@weighings.size {
+    // The standing weighings up to `at` are held to the new load, and the rest are still as they
+    // were.
+    invariant every i, was in old @weighings {
+      if i < at and not was.is_withdrawn {
+        @weighings[i] == Weighing { ..was, is_overloaded: was.net > permitted }
+      } else {
+        @weighings[i] == was
+      }
+    }
+
+    invariant are_pairs(changed, (old @weighings)[..at], @weighings[..at])
+    invariant every each in changed { each.before.is_overloaded != each.after.is_overloaded }
+    invariant every i, was in old @weighings {
+      if was.is_overloaded != @weighings[i].is_overloaded {
+        changed.has(Recomputed { before: was, after: @weighings[i] })
+      }
+    }
+
     before = @weighings[at]
     if before.is_withdrawn { continue }
     after = assess(before.entry, before.date, before.gross, before.tare, permitted)
