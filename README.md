@@ -2,7 +2,8 @@
 
 Keeps a rail yard's wagons, tares and gross weighings in files that survive a power cut. It works
 out each weighing's net load and overload finding, and recomputes them when a tare is corrected
-after the fact. A mistaken entry can be withdrawn, and stays on show.
+after the fact. A mistaken entry can be withdrawn, and stays on show. A mistyped permitted load can
+be put right.
 
 Build it with `stet build -o tmp/wagons`, and put that file on your PATH.
 
@@ -40,6 +41,8 @@ Dates are YYYY-MM-DD, and weights are whole kilograms.
     Weighings recomputed: 1, net loads changed: 1, findings changed: 1
     Weighing  Date        Old net  New net  Overload
            4  2026-03-18    60150    59950  cleared
+    $ wagons permit W1 61000
+    Recorded entry 7: wagon W1, permitted load corrected from 60000 kg to 61000 kg
 
 - **The tare in force** on a day is the one with the latest date up to that day. If several have
   that date, it's the last one recorded. A weighing with no tare in force is refused.
@@ -50,17 +53,23 @@ Dates are YYYY-MM-DD, and weights are whole kilograms.
   force, which may be one that had been replaced, and a tare can't be withdrawn if a standing
   weighing has no other. `list` shows withdrawn entries in a third table, with their reasons. To
   undo a withdrawal, enter the figures again. It has `--dry-run` too.
-- **`report`** has a line for each time that a correction or a withdrawal raised or cleared a
-  finding. `wagons report W1 --after 5` shows just one wagon's, and only those made after entry 5.
+- **`permit WAGON KG`** replaces the permitted load with the figure that `add` should have had. So it
+  has no date, and all of the wagon's standing weighings are held to the new figure. Run `report` to
+  see the findings that this raised or cleared. It's refused if KG is already the permitted load. It
+  can't be withdrawn, so run `permit` again instead. The first line of `list` names the latest one.
+- **`report`** has a line for each time that a correction, a withdrawal or a permit raised or cleared
+  a finding. `wagons report W1 --after 5` shows just one wagon's, and only those made after entry 5.
   For a withdrawal, Correction is its number, Effective is the withdrawn entry's date, and Tare is
   the weighing's tare afterward. A withdrawn weighing has the tare that it had, and no new net load.
+  For a permit, Correction is its number, Effective is "-", Tare is the weighing's, and the line ends
+  with the new permitted load.
 - **After a crash,** run the command that was cut off again. If it had got through, you're told so
   and nothing is added. For the same reason, a real second weighing with the same wagon, date and
   weight needs `--again`. That turns the check off, so look at `list` before you repeat one of those.
 - **The files** are in ./register, or the folder given by `--register`. The first `add` creates them,
   and only that user's account can read the entries. Commands that run at once take turns. To make
-  a backup, copy the whole folder while no command is running. Once a register has a withdrawal,
-  a version of the program from before `withdraw` takes it for damaged.
+  a backup, copy the whole folder while no command is running. Once a register has a withdrawal or
+  a permit, a version of the program from before that command takes it for damaged.
 - **If entries are lost,** as when a file is cut short, every command stops and says how many are
   left. Restore a backup. Or remove the file `confirmed`, which counts them, and enter the lost ones
   again.
@@ -79,6 +88,8 @@ Every command replays the whole register. With a million weighings, that takes a
 115 MB of memory. If they were entered newest first, with many corrections, it takes about 6 s.
 Ten thousand withdrawals add about 0.1 s. A withdrawn tare does cost time for each weighing that had
 it, so a thousand withdrawals that each change a million net loads would add several seconds.
+A permit adds about 0.02 s for each million weighings that its wagon had by then. If it changes all
+of their findings, it adds about 0.5 s and 450 MB, since the report keeps each one.
 
 ## The code
 src/rules has the tare rules, and does no I/O. src/storage keeps the entries in a write-ahead log.
@@ -91,14 +102,19 @@ For the register in memory, after any sequence of entries:
   weight minus that tare. It has an overload finding exactly when that exceeds the permitted load.
 - A correction touches no weighing from before its date, and no other wagon. A plain tare changes no
   weighing at all.
-- A withdrawal is accepted exactly when it names a standing entry of its wagon, and leaves every
-  standing weighing a tare. It takes out just that entry, and touches no standing weighing from
-  before that entry's date, and no other wagon. A second try is refused with the first one's number.
+- A withdrawal is accepted exactly when it names a standing weighing, tare or correction of its
+  wagon, and leaves every standing weighing a tare. It takes out just that entry, and touches no
+  standing weighing from before that entry's date, and no other wagon. A second try is refused with
+  the first one's number.
+- A permit is accepted exactly when its wagon is in the register and has a different permitted load.
+  The wagon then has the new load and that entry's number, and only another permit changes either.
+  It alters no gross weight, tare or net load, and no other wagon. A higher load never raises a
+  finding, and a lower one never clears one.
 - A wagon keeps each weighing, tare and correction exactly once, standing or withdrawn, with its date
   and weight unaltered. That `list` prints each of them is only tested.
-- A correction or a withdrawal adds to the report every finding that it changed, once, and no other.
-  Nothing already in the report is altered. It goes by correction or withdrawal, then by the
-  weighing's date, then by its entry.
+- A correction, a withdrawal or a permit adds to the report every finding that it changed, once, and
+  no other. Nothing already in the report is altered. It goes by the entry that made the change, then
+  by the weighing's date, then by its entry.
 - An entry counts as a repeat exactly when the wagon has a standing weighing, or a standing tare that
   isn't replaced, with the same date and weight. So an entry that's made twice in a row is noticed,
   and a correction that's turned away as a repeat would have changed no net load.
