@@ -97,57 +97,64 @@ src/main.stet and src/output.stet are the command. A layer can only import the o
 NOTES.md has the open questions about the spec.
 
 ## What's proved
-For the register in memory, after any sequence of entries:
+The proofs cover the rules, and what a command saves. They don't cover reading the command line,
+the text that's printed, opening the files or surviving a crash, which are only tested. Nor do they
+cover running out of memory.
+
+The rules, after any sequence of entries:
 - Every standing weighing has a standing tare in force on its date, and its net load is its gross
-  weight minus that tare. It has an overload finding exactly when that exceeds the permitted load.
-- A correction touches no weighing from before its date, and no other wagon. A plain tare changes no
+  weight minus that tare. It has an overload finding exactly when its net load exceeds the permitted
+  load.
+- A correction touches no weighing from before its date, and no other wagon. `tare` changes no
   weighing at all.
-- A withdrawal is accepted exactly when it names a standing weighing, tare or correction of its
+- A withdrawal is allowed exactly when it names a standing weighing, tare or correction of its
   wagon, and leaves every standing weighing a tare. It takes out just that entry, and touches no
   standing weighing from before that entry's date, and no other wagon. A second try is refused with
   the first one's number.
-- A permit is accepted exactly when its wagon is in the register and has a different permitted load.
-  The wagon then has the new load and that entry's number, and only another permit changes either.
-  It alters no gross weight, tare or net load, and no other wagon. A higher load never raises a
-  finding, and a lower one never clears one.
+- A permit is allowed exactly when its wagon is in the register and has a different permitted load.
+  The wagon keeps the new load, and that entry's number, until its next permit. A permit alters no
+  gross weight, tare or net load, and no other wagon. A higher load never raises a finding, and a
+  lower one never clears one.
 - A wagon keeps each weighing, tare and correction exactly once, standing or withdrawn, with its date
-  and weight unaltered. That `list` prints each of them is only tested.
+  and weight unaltered.
 - A correction, a withdrawal or a permit adds to the report every finding that it changed, once, and
-  no other. Nothing already in the report is altered. It goes by the entry that made the change, then
-  by the weighing's date, then by its entry.
-- An entry counts as a repeat exactly when the wagon has a standing weighing, or a standing tare that
-  isn't replaced, with the same date and weight. So an entry that's made twice in a row is noticed,
-  and a correction that's turned away as a repeat would have changed no net load.
+  no other. Nothing already in the report is altered. Its lines are in order of the entry that made
+  the change, then of the weighing's date, then of the weighing's number.
+- A weighing is a repeat exactly when its wagon has a standing one with the same date and weight. So
+  is a tare or a correction, if that earlier tare hasn't been replaced. An entry that's made twice
+  in a row is always noticed, and a correction that's a repeat would have changed no net load.
 
-For a command, from when its arguments have been read until it has the text to print:
-- It records at most one entry, with the figures that it was given, and succeeds only once the log
-  has confirmed that. A dry run, `list` and `report` record none, and nor does a repeat without
-  `--again`.
-- It logs the entry only if the rules accept it, in a form that reads back the same, and changes
-  the register in memory only once the log has confirmed it.
-- What `correct` shows, with or without `--dry-run`, is made from exactly the weighings that the
-  correction recomputes, as they are before and after it. What `withdraw` shows is made from the
-  entry that it takes back and, for a tare, the standing weighings from its date on, before and
-  after. Counting them and laying them out is only tested.
-- Replaying a saved entry applies it just as it was saved, unless the rules reject it. That opening
-  the register replays every entry once and in order, and stops at a rejected one, is only tested.
-
-The proofs are about calls that return, so they don't cover running out of memory.
+The commands:
+- A command records at most one entry, with the figures that it was given, and only if the rules
+  allow it. That it goes ahead whenever they do is only tested.
+- It succeeds only once storage has said that the entry is safe on disk. Until then, the entry has
+  no effect on any net load or finding.
+- A dry run, `list` and `report` record nothing, and nor does a repeat without `--again`.
+- An entry is saved in a form that reads back the same. Once it's read back, it's applied just as it
+  was saved, unless the rules reject it.
+- What `correct` shows is worked out from exactly the weighings that it recomputes, before and after.
+  What `withdraw` shows is worked out from the entry that it takes back and, for a tare, the standing
+  weighings from that date on. A dry run works from the same weighings as the real thing would. That
+  `withdraw --dry-run` looks at the entry that you named is only tested.
 
 ## What's checked as it runs
 The register opens only if it has at least as many entries as were last counted. A correction is
-committed only if no entry has been recorded since it was worked out. A finding is checked against
-the permitted load again as it's printed.
+committed only if no entry has been recorded since it was worked out. `weigh` and `list` check each
+finding against the permitted load again as they print it.
 
 ## What's only tested
 - **Surviving a crash.** Each command that records is tried with kills, power cuts and disk failures
   at its file operations, on a simulated disk. A correction is also tried with a second failure at
   each write of the recovery and the retry, and random shifts have failure after failure. This
   relies on a real disk keeping what it syncs.
+- **Opening the register:** that it reads every entry once and in order, and stops at one that the
+  rules reject.
 - **Damage** to an entry, or its loss, is reported and stops every command. A small log is cut, zeroed
   and altered at each of its bytes. A loss goes unnoticed if the count of entries is lost or put back
   along with them, as it is when an older backup is restored.
-- **The command line and all that's printed,** including the reason for a refusal and which lines
-  `report WAGON` and `--after` pick. Every command is compared with a slow model of the spec.
+- **The command line and all that's printed,** including the counts of what was recomputed, the
+  reason for a refusal, and which lines `list` and `report` show. Every command is compared with a
+  slow model of the spec.
 - **Commands that overlap.**
-- **The time to open** a million weighings on one wagon, with and without ten thousand withdrawals.
+- **The time to open** a million weighings on one wagon, entered in date order, with and without ten
+  thousand withdrawals.
