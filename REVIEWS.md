@@ -57,3 +57,46 @@ I saw each of these, and wouldn't call it a bug.
 - About 2,200 logs that were cut, altered, partly zeroed or removed. None gave a wrong answer.
 - Odd weights, dates, ids and reasons, 40 permits at once, linked folders and files, one register
   inside another, closed output, output added to the log itself, and a million weighings.
+
+## 2027-01-07, a second review, of commit f5f3106
+I looked where the review above didn't, and found no new bug. The code hasn't changed since then,
+and I saw both of its bugs again.
+
+### For the owner to decide
+I saw each of these, and wouldn't call it a bug. README.md or NOTES.md allows the first four.
+- **Running a shift's commands again brings back a withdrawn weighing.** Run `weigh W1 2026-03-04
+  97950`, withdraw it, and weigh 79950. Then run all three again. The last two are refused as already
+  done, but the mistyped weighing is recorded afresh and stands, as an overload. Nothing says that
+  those figures were withdrawn. So it isn't safe to restart a script from its top after a crash.
+- **A mistyped year can hide overloads.** `correct W1 2062-03-02 19800`, meant for 2026, is accepted,
+  and "Weighings recomputed: 0" is the only hint. Weighings go on using the old tare, and show "ok"
+  when they're 150 kg over.
+- **With `confirmed` missing, a loss gets no warning at all.** I removed it, and cut off the log's
+  last entry, a correction that had raised an overload. `report` said "No findings changed", with
+  exit 0. A backup of just the `entries` files is in that state from the start.
+- **An invisible character still makes a wagon's twin.** A no-break space at an id's end is refused,
+  but a zero-width space (U+200B) isn't, nor the byte order mark (U+FEFF) that starts many exported
+  files. Either makes a second "W1". A zero-width space alone also passes as a withdrawal's reason.
+- **Late corrections slow every later command, even if the weighings came in date order.** README.md
+  gives 0.6 s for a million weighings. With old tares entered afterward by `correct`, it took 2 s
+  (1,000 wagons, 100 corrections each), 6 s (100 wagons, 300 each) and 10 s (one wagon, 300). I wrote
+  those logs directly.
+
+### What I tried
+- **Power cuts, from the built program's own system calls.** I played its writes and syncs onto a
+  model disk, and opened about 48,000 states that a cut could leave, during `add`, `tare`, `weigh` and
+  `list`. Most runs also had kills and failed writes or syncs before the cut. No confirmed entry was
+  lost, no loss was wrongly reported, and no entry came back after exit 3. The model writes each
+  512-byte sector whole, and truncates a file all at once. It did report losses when I had it ignore
+  the sync of an entry. Real power cuts are still untried.
+- **Upgrades.** Registers of over 700 entries, written by the builds of 32cf3a1, 0157a53 and 40d45a6,
+  give the same `list` and `report` today. Those builds refuse a register with a permit, and don't
+  harm it.
+- **The files.** Writes cut short at 1,540 places, about 300 logs with a whole sector spoiled, the
+  spare log file lost, and folders that mix two backups. Weights with every byte value, and ids of up
+  to 131,071 characters, read back the same.
+- **Several clerks.** Eight commands racing to start a register, 150 times, and a command stalled with
+  the lock. On a million weighings, a clerk waited under 5 s behind three scripts that never paused.
+- **The command line and its surroundings.** About 90 misplaced or misspelled options and odd
+  arguments, odd paths for `--register`, Ctrl-C and hang-ups during a save, too few open files, a
+  read-only disk, and a full or closed standard error.
