@@ -1,7 +1,9 @@
 // What a register shows once its log has been cut short or altered, at each of its bytes.
-import server/scenarios { CommandResult, power_loss, read_file_bytes, remove_file, write_file }
+import server/scenarios {
+  CommandResult, power_loss, read_file_bytes, remove_file, run_command, write_file,
+}
 import ./model { Model, Step, all_reads, run_step }
-import ./scenes { with_tool }
+import ./scenes { succeed, with_tool }
 
 with scenarios
 
@@ -187,5 +189,20 @@ test "whatever is done to the log, the register has every confirmed entry or can
     } else {
       expect outcomes == steps.map(step => model.run(step))
     }
+  })
+}
+
+test "a long log that's cut short says how many entries are left, and goes on with them" {
+  with_tool(() => {
+    _ = succeed("add W1 60000")
+    _ = succeed("tare W1 2026-03-01 20000")
+    for gross in 70_001..=70_100 { _ = succeed("weigh W1 2026-03-04 {gross}") }
+    write_file(log_path, read_log()[..3000])
+
+    outcome = run_command("list W1")
+    expect outcome.exit_code == 3 and outcome.stderr.contains("has only 84 of its 102 entries")
+    remove_file(count_path)
+    expect succeed("list W1").ends_with("   84  2026-03-04  70082  20000  50082  ok\n")
+    expect succeed("weigh W1 2026-03-04 70083").starts_with("Recorded entry 85:")
   })
 }
