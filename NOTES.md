@@ -25,6 +25,8 @@ An entry that isn't withdrawn is *standing*.
 10. A `permit` alters no gross weight, tare or net load, and no other wagon.
 11. A `permit` that has printed "Recorded" survives a crash. One that was cut off and is run again is
     recorded just once.
+12. A confirmed entry that's still whole before a cut can be got back, even after a crash while going
+    on. What going on discards is kept in the folder. An altered log is never mended.
 
 ## Other rules
 - An entry is confirmed once it's safe on disk, and "Recorded" is only printed after that. So the one
@@ -54,6 +56,9 @@ An entry that isn't withdrawn is *standing*.
 - An entry number that's too large for 64 bits is a mistake in the command line, as such a weight is.
 - If the count of entries is damaged or can't be saved, the command warns and carries on. A register
   with no count gets one from its next command.
+- A cut that takes no counted entry doesn't stop a command. If the log has to be rewritten because of
+  it, the command warns.
+- Going on from a cut needs room for what it keeps. Until there is, every command stops with exit 3.
 - Opening the register can need room for a copy of the log, after a crash and now and then without
   one. Until there is, nothing can be recorded, and `list` and `report` warn that the last entry may
   not be safe yet.

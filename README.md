@@ -71,8 +71,13 @@ Dates are YYYY-MM-DD, and weights are whole kilograms.
   a backup, copy the whole folder while no command is running. Once a register has a withdrawal or
   a permit, a version of the program from before that command takes it for damaged.
 - **If entries are lost,** as when a file is cut short, every command stops and says how many are
-  left. Restore a backup. Or remove the file `confirmed`, which counts them, and enter the lost ones
-  again.
+  left. Restore a backup. Or remove the file `confirmed`, which counts them, and the register goes on
+  with the whole entries before the cut. Then enter the lost ones again. Whatever is discarded is
+  first copied to a file such as `entries.0.kept-1`, which the program doesn't need.
+- **If the log is altered,** every command says that it's damaged, and only a backup helps. But some
+  changes can't be told from a cut, and are treated as one. They are a change to the log's last
+  entry, zeros in place of its latest entries, and the removal of the log file that's in use. So is
+  the removal of whole lines from a log that's also cut short.
 
 | Exit code | Meaning |
 |-|-|
@@ -93,6 +98,7 @@ of their findings, it adds about 0.5 s and 450 MB, since the report keeps each o
 
 ## The code
 src/rules has the tare rules, and does no I/O. src/storage keeps the entries in a write-ahead log.
+Its cuts.stet knows how the log library lays out its files, and src/cuts.tests fails if that changes.
 src/main.stet and src/output.stet are the command. A layer can only import the ones before it.
 NOTES.md has the open questions about the spec.
 
@@ -150,7 +156,8 @@ finding against the permitted load again as they print it.
 - **Opening the register:** that it reads every entry once and in order, and stops at one that the
   rules reject.
 - **Damage** to an entry, or its loss, is reported and stops every command. A small log is cut, zeroed
-  and altered at each of its bytes. A loss goes unnoticed if the count of entries is lost or put back
+  and altered at each of its bytes, both before and after it has been copied to its other file. Going
+  on from a cut is tried with kills, power cuts and disk failures. A loss goes unnoticed if the count of entries is lost or put back
   along with them, as it is when an older backup is restored.
 - **The command line and all that's printed,** including the counts of what was recomputed, the
   reason for a refusal, and which lines `list` and `report` show. Every command is compared with a

@@ -133,14 +133,99 @@ test "a crash while going on loses nothing that was whole before the cut" {
   )
   with_tool(() => {
     record_entries(history)
+    power_loss()  // Otherwise a later one could undo the cut, along with the unsynced marker.
     cut = copy contents(history.path)[..size]
     write_file(history.path, cut)
     remove_file(count_path)
-    power_loss()
 
     simulate(() => for _ in 0..2 { _ = run_step(:list(:a)) })
     power_loss()
     expect_to_go_on_with(whole_entries(cut))
     expect saved_files().any((_, file) => file.contains(cut[without_room(cut).size..]))
+  })
+}
+
+type Alteration = flipped_bit | byte_removed | zeroed_from | flipped_then_cut
+
+test "a copied log that's altered is refused and left alone, with or without its count" {
+  alteration = each(Alteration.all)
+  at = each(0..max_log_size)
+  with_tool(() => {
+    record_entries(:copied)
+    var log = contents(History.copied.path)
+
+    // A change to the last line of a short file can't be told from a cut.
+    seal = log.find_bytes(" 5 \n") else panic("the copy's last line is missing")
+    if at >= seal { return }
+    match alteration {
+      :flipped_bit => log[at] ^= 1
+      :byte_removed => _ = log.remove(at)
+      :zeroed_from => for edit byte in log[at..] { byte = 0 }
+      :flipped_then_cut => {
+        log[at] ^= 1
+        log.truncate(at + 1 + (log[at + 1..].find('\n') else panic("the line has no end")) + 1)
+        if log.size < 64 { log.grow_to(64, '\n') }
+      }
+    }
+
+    write_file(History.copied.path, log)
+    expect_damaged()
+    remove_file(count_path)
+    expect_damaged()
+  })
+}
+
+fn expect_damaged() {
+  before = saved_files()
+  outcome = run_step(:add(:b))
+  expect outcome.exit_code == 3
+    and outcome.stderr.contains("is damaged. Keep its files as they are")
+  expect saved_files() == before
+}
+
+test "a cut log isn't mended if one of its entries breaks the rules" {
+  with_tool(() => {
+    record_entries(:copied)
+    log = contents(History.copied.path)
+    lines = log[64..].split('\n').filter(line => not line.is_empty())
+    write_file(History.copied.path, concat([log[..64], "\n", lines[1], "\n"]))  // It has no wagon.
+    remove_file(count_path)
+    expect_damaged()
+  })
+}
+
+test "a cut log is left as it is until the clerk goes on, and is then copied with a warning" {
+  with_tool(() => {
+    record_entries(:copied)
+    cut = copy contents(History.copied.path)[..150]
+    write_file(History.copied.path, cut)
+    before = saved_files()
+    expect_loss_reported(3)
+    expect saved_files() == before
+
+    // The warning comes even if the count is too old to show the loss.
+    write_file(count_path, "3\n")
+    expect run_step(:list(:a)).stderr
+      == "warning: the log was cut short. Its whole entries are used, and its old files kept\n"
+    expect contents("register/entries.1.kept-1") == cut
+  })
+}
+
+test "going on after a second cut keeps what the first one discarded" {
+  history = each(History.never_copied, History.copied)
+  with_tool(() => {
+    record_entries(history)
+    var pieces = List<List<u8>>()
+    for _ in 0..2 {
+      path = log_paths.max_by(each => contents(each).size) else panic("there are two")
+      log = contents(path)
+      cut = log[..log.find_last_where(byte => byte >= 0x80) else panic("there's no entry")]
+      write_file(path, cut)
+      pieces.push(copy cut[without_room(cut).size..])
+      remove_file(count_path)
+      expect run_step(:list(:a)).exit_code == 0
+    }
+
+    for piece in pieces { expect saved_files().any((_, file) => file.contains(piece)) }
   })
 }

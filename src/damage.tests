@@ -50,7 +50,10 @@ fn entries_lost(left: Int) -> CommandResult {
 fn surviving_entries() -> Int? {
   log = read_file_bytes(log_path) else []
   first = run_step(:report(none, none))
-  if first.stderr.contains("to go on without") { remove_file(count_path) }
+  if first.stderr.contains("to go on without") {
+    remove_file(count_path)
+    expect run_step(:report(none, none)).exit_code == 0  // src/cuts.tests checks its warnings.
+  }
 
   shown = all_reads.map(step => run_step(step))
   added = run_step(:add(:b))
@@ -83,11 +86,7 @@ test "a log that's cut short keeps every entry before the cut, and can be added 
   with_tool(() => {
     ends = record_entries()
     write_file(log_path, read_log().first_items(size))
-    if surviving_entries() is some(count) {
-      expect count == ends.count(end => end <= size)
-    } else {
-      expect size < ends[0]
-    }
+    expect surviving_entries() == ends.count(end => end <= size)
   })
 }
 
@@ -113,7 +112,7 @@ test "a log that's emptied or removed isn't taken for a new register" {
   with_tool(() => {
     _ = record_entries()
     if is_removed { remove_file(log_path) } else { write_file(log_path, []) }
-    expect surviving_entries() is none
+    expect surviving_entries() == 0
   })
 }
 

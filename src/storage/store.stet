@@ -15,12 +15,14 @@ import rules/register { Register }
 import rules/tares { EntryNumber, Kilograms }
 import rules/wagon { Recomputed, is_recomputed_from }
 import server/wal
+import ./cuts
 
 // Only these functions write to the log or apply an entry, so their claims cover every entry.
 claim never uses wal.BlockingLog.append except [Store.record]
 claim never uses Register.apply except [Store.record, replay]
 
 const log_name = "entries"
+const log_files: List<Text> = ["{log_name}.0", "{log_name}.1"]
 pub const count_name = "confirmed"
 
 // The cases that hold a text have the cause, in words for the user.
@@ -80,11 +82,9 @@ pub fn change<R, E>(folder: Path, work: fn(edit Store) -> R fails E) -> R {
   outcome
 }
 
-// Opening a log would create it, which a mistyped folder mustn't do. A log is these two files.
+// Opening a log would create it, which a mistyped folder mustn't do.
 fn has_log(folder: Path) -> Bool {
-  (io.exists("{folder}/{log_name}.0") or io.exists("{folder}/{log_name}.1")) catch e {
-    fail StoreError.cannot_open("{e}")
-  }
+  log_files.any(name => io.exists("{folder}/{name}")) catch e { fail StoreError.cannot_open("{e}") }
 }
 
 // The log has a lock too, but that one turns a second run away instead of making it wait.
@@ -99,10 +99,22 @@ fn open(folder: Path) -> Store {
   }
 
   saved_count = read_count(folder)
-  var register = Register.new()
-  log = wal.open_blocking(folder, log_name, record => replay(edit register, record)) catch e {
-    if e.cause is :damaged { fail StoreError.damaged }
-    fail StoreError.cannot_open(e.operator_message())
+  for name in log_files { keep_partial_entry(folder, name, saved_count) }
+  if open_whole_log(folder, saved_count) is some(store) { return store }
+  mend_cut_log(folder, saved_count)
+  open_whole_log(folder, saved_count) else fail StoreError.damaged
+}
+
+// Returns none if server/wal refuses the log's files, which may only be cut short.
+fn open_whole_log(folder: Path, saved_count: Int) -> Store? {
+  var register = Register.new(), is_rejected = false
+  log = wal.open_blocking(folder, log_name, record => {
+    is_rejected = not replay(edit register, record)
+    not is_rejected
+  }) catch e {
+    if e.cause is not :damaged { fail StoreError.cannot_open(e.operator_message()) }
+    if is_rejected { fail StoreError.damaged }
+    return none
   }
 
   if register.entry_count < saved_count {
@@ -110,6 +122,51 @@ fn open(folder: Path) -> Store {
   }
 
   Store { register, log, saved_count }
+}
+
+// Rewrites a log that's cut short so that it opens, unless the count asks for more than it has.
+// That takes one save, which a crash can't leave half done.
+fn mend_cut_log(folder: Path, saved_count: Int) {
+  {
+    files = log_files.map(name => io.read("{folder}/{name}"))
+    cut = cuts.find(files) else fail StoreError.damaged
+    if cut.whole_entries < saved_count {
+      fail StoreError.entries_lost(cut.whole_entries, saved_count)
+    }
+
+    for at, name in log_files { keep(folder, name, files[at]) }
+    Log.line("warning: the log was cut short. Its whole entries are used, and its old files kept")
+    io.save("{folder}/{log_files[cut.file]}", cut.mended)
+  } catch io.Error(e) {
+    fail StoreError.cannot_open("{e}")
+  }
+}
+
+// server/wal drops an entry that's cut in two as it opens the log, and its own copy of that may not
+// outlast the next crash. One that comes after all that were counted is just a crash's leftover.
+fn keep_partial_entry(folder: Path, name: Str, saved_count: Int) {
+  {
+    file = io.open("{folder}/{name}")
+    size = file.size()
+    ending = file.read_exact(max(size - cuts.ending_size, 0), min(size, cuts.ending_size))
+    if ending is some(last) and not cuts.may_end_mid_line(last) { return }
+    partial = cuts.partial_line(file.read_all()) else return
+    if saved_count == 0 or partial.entries_before < saved_count {
+      keep(folder, name, partial.bytes)
+    }
+  } catch e {
+    if e.reason is not :missing { fail StoreError.cannot_open("{e}") }
+  }
+}
+
+// Saves what a log file is about to lose, under the first number that holds nothing else.
+fn keep(folder: Path, name: Str, contents: [u8]) {
+  var number = 1
+  loop {
+    path: Path = "{folder}/{name}.kept-{number}"
+    if not io.exists(path) or io.read(path) == contents { return io.save_private(path, contents) }
+    number += 1
+  }
 }
 
 // There's no file before the first entry, or if it was removed so as to go on without lost ones.
