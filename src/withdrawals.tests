@@ -218,3 +218,30 @@ test "a dry run is refused just as the withdrawal would be" {
     expect outcome.exit_code == 1 and outcome == run_command(command)
   })
 }
+
+test "a withdrawn weighing doesn't come back when its command is run again, as in the ticket" {
+  with_tool(() => {
+    _ = succeed("add W1 60000")
+    _ = succeed("tare W1 2026-03-01 20000")
+    weighed =
+      "wagon W1 on 2026-03-04, gross 97950 kg, tare 20000 kg, net 77950 kg, OVERLOAD by 17950 kg\n"
+    expect succeed("weigh W1 2026-03-04 97950") == "Recorded entry 3: {weighed}"
+    expect succeed("withdraw W1 3 'Gross mistyped'")
+      == "Recorded entry 4: wagon W1, entry 3 withdrawn, gross 97950 kg on 2026-03-04, overload cleared\n"
+    expect run_command("weigh W1 2026-03-04 97950") == withdrawn_by(4)
+    expect succeed("weigh W1 2026-03-04 97950 --again") == "Recorded entry 5: {weighed}"
+  })
+}
+
+test "a withdrawn correction doesn't come back and hide an overload" {
+  with_yard(() => {
+    _ = succeed("correct A 2026-03-15 21000")
+    _ = succeed("withdraw A 5 Misread")
+    expect run_command("correct A 2026-03-15 21000") == withdrawn_by(6)
+    expect succeed("list A").contains("OVERLOAD by 200 kg")
+  })
+}
+
+fn withdrawn_by(entry: Int) -> CommandResult {
+  refused("those figures were withdrawn, by entry {entry}. If they're right after all, add --again")
+}
