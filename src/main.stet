@@ -102,6 +102,12 @@ fn run(folder: Path, command: Command) -> Text {
 
   claim before Register.earlier_copy(_, entry) { is_about(entry, command) }
 
+  // A withdrawn entry's figures are never recorded afresh without --again.
+  claim before Store.record(open, entry) {
+    has_again(command)
+      or every number: EntryNumber { not open.register.has_withdrawn(entry, number) }
+  }
+
   match command {
     :add(id, permitted) => add_wagon(folder, id, permitted)
     :permit(id, permitted) => record_permit(folder, id, permitted)

@@ -347,6 +347,21 @@ spec fn already_says(register: Register, entry: Entry, number: EntryNumber) -> B
   }
 }
 
+// The withdrawal with that number took back an entry with the same wagon, date and weight. A tare
+// and a correction count as one kind of entry, and a weighing as another.
+pub spec fn Register.has_withdrawn(self, entry: Entry, number: EntryNumber) -> Bool {
+  @wagons.get(entry.wagon_id()) is some(wagon) and any each in wagon.withdrawn {
+    each.by == number and match each.target {
+      :weighing(was) =>
+        entry == :weighing(Reading { wagon: entry.wagon_id(), date: was.date, weight: was.gross })
+      :tare(was) => {
+        reading = Reading { wagon: entry.wagon_id(), date: was.date, weight: was.weight }
+        entry == :tare(reading) or entry == :correction(reading)
+      }
+    }
+  }
+}
+
 // Turning a tare away as a repeat never leaves a load wrong, since adding it would change none.
 pub proof fn repeat_changes_no_load(register: Register, reading: Reading, was: Wagon, now: Wagon) {
   require register.earlier_copy(:correction(reading)) is not none
