@@ -27,6 +27,7 @@ An entry that isn't withdrawn is *standing*.
     recorded just once.
 12. A confirmed entry that's still whole before a cut can be got back, even after a crash while going
     on. What going on discards is kept in the folder. An altered log is never mended.
+13. A withdrawn entry's figures are never recorded afresh without `--again`.
 
 ## Other rules
 - An entry is confirmed once it's safe on disk, and "Recorded" is only printed after that. So the one
@@ -44,6 +45,8 @@ An entry that isn't withdrawn is *standing*.
 - A tare or a correction counts as a repeat only while it has the figures of the standing tare for
   that date. So going back to a tare that was replaced is a new entry, unless a withdrawal has already
   brought that tare back.
+- Withdrawn figures are refused with the number of the latest such withdrawal. A repeat of a standing
+  entry is named before that, and any other reason for refusing them after it.
 - A dry run is refused whenever the correction or the withdrawal itself would be.
 - Only a weighing, a tare or a correction can be withdrawn, under its own wagon, and only once. A
   second try is refused whatever its reason, and names the withdrawal.

@@ -52,7 +52,9 @@ Dates are YYYY-MM-DD, and weights are whole kilograms.
   for nothing. Entries that aren't withdrawn are *standing*. Each weighing takes the standing tare in
   force, which may be one that had been replaced, and a tare can't be withdrawn if a standing
   weighing has no other. `list` shows withdrawn entries in a third table, with their reasons. To
-  undo a withdrawal, enter the figures again. It has `--dry-run` too.
+  undo a withdrawal, enter the figures again with `--again`. Without that, `weigh` refuses the wagon,
+  date and weight of a withdrawn weighing, and `tare` and `correct` refuse those of a withdrawn tare
+  or correction. `withdraw` has `--dry-run` too.
 - **`permit WAGON KG`** replaces the permitted load with the figure that `add` should have had. So it
   has no date, and all of the wagon's standing weighings are held to the new figure. Run `report` to
   see the findings that this raised or cleared. It's refused if KG is already the permitted load. It
@@ -66,6 +68,13 @@ Dates are YYYY-MM-DD, and weights are whole kilograms.
 - **After a crash,** run the command that was cut off again. If it had got through, you're told so
   and nothing is added. For the same reason, a real second weighing with the same wagon, date and
   weight needs `--again`. That turns the check off, so look at `list` before you repeat one of those.
+  On `tare` and `correct`, `--again` only allows withdrawn figures, and a repeat is still refused.
+- **Running a whole shift again** can still record these twice:
+  - a `weigh --again`;
+  - a `tare --again` or `correct --again` whose entry has since been withdrawn;
+  - a tare or correction that another of the same date has since replaced, which it replaces in turn;
+  - a `permit`, if another `permit` for that wagon came between. That goes for one that was cut off
+    too, so look at `list` first if someone else may have run one.
 - **The files** are in ./register, or the folder given by `--register`. The first `add` creates them,
   and only that user's account can read the entries. Commands that run at once take turns. To make
   a backup, copy the whole folder while no command is running. Once a register has a withdrawal or
@@ -135,7 +144,9 @@ The commands:
   allow it. That it goes ahead whenever they do is only tested.
 - It succeeds only once storage has said that the entry is safe on disk. Until then, the entry has
   no effect on any net load or finding.
-- A dry run, `list` and `report` record nothing, and nor does a repeat without `--again`.
+- A dry run, `list` and `report` record nothing, and nor does a repeat, except by `weigh --again`.
+- A withdrawn entry's figures are never recorded afresh without `--again`, and no other figures are
+  refused as withdrawn. That a dry run refuses them too is only tested.
 - An entry is saved in a form that reads back the same. Once it's read back, it's applied just as it
   was saved, unless the rules reject it.
 - What `correct` shows is worked out from exactly the weighings that it recomputes, before and after.

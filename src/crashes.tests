@@ -48,6 +48,13 @@ test "two clerks at once can't withdraw an entry twice, or leave a weighing with
   })
 }
 
+test "a clerk can't bring back figures that another is withdrawing" {
+  with_yard(() => {
+    _ = succeed("correct A 2026-03-05 20200")
+    check_concurrent("withdraw A 5 Misread", "correct A 2026-03-05 20200", reads: reads)
+  })
+}
+
 // Each has to print the load that it really replaced, and the same permit is recorded once.
 test "two clerks at once can put a permitted load right" {
   second = each("permit A 60200", "permit A 59000")

@@ -12,9 +12,9 @@ const max_log_size = 260
 // The first has a permitted load of 10, whose byte is a line ending.
 const entries: List<Step> = [
   :add(:a),
-  :tare(:a, 1, 21),
+  :tare(:a, 1, 21, false),
   :weigh(:a, 2, :low, false),
-  :correct(:a, 2, 20, false),
+  :correct(:a, 2, 20, false, false),
   :weigh(:a, 3, :high, false),
 ]
 

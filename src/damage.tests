@@ -13,9 +13,9 @@ const max_log_size = 240
 
 const entries: List<Step> = [
   :add(:a),
-  :tare(:a, 1, 21),
+  :tare(:a, 1, 21, false),
   :weigh(:a, 2, :low, false),
-  :correct(:a, 2, 20, false),
+  :correct(:a, 2, 20, false, false),
   :weigh(:a, 3, :high, false),
 ]
 
@@ -128,7 +128,7 @@ test "an overload doesn't vanish unnoticed when the log loses the correction tha
 
 test "any command brings a count that's missing or behind up to date" {
   count = each("", "4\n")
-  step = each(Step.list(:a), :report(none, none), :correct(:a, 1, 22, true), entries[4])
+  step = each(Step.list(:a), :report(none, none), :correct(:a, 1, 22, false, true), entries[4])
   with_tool(() => {
     ends = record_entries()
     if count == "" { remove_file(count_path) } else { write_file(count_path, count) }

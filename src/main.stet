@@ -25,13 +25,13 @@ type Command =
   // put right a wagon's permitted load, and reassess all of its weighings
   | permit(wagon: WagonId, permitted_kg: Kilograms)
   // record a tare that's dated after all of the wagon's weighings
-  | tare(wagon: WagonId, date: Date, tare_kg: Kilograms)
+  | tare(wagon: WagonId, date: Date, tare_kg: Kilograms, TareOptions)
   // record a gross weighing
   | weigh(wagon: WagonId, date: Date, gross_kg: Kilograms, WeighOptions)
   // record a late tare, and recompute the weighings from its date on
-  | correct(wagon: WagonId, date: Date, tare_kg: Kilograms, DryRunOptions)
+  | correct(wagon: WagonId, date: Date, tare_kg: Kilograms, CorrectOptions)
   // take back one of a wagon's weighings, tares or corrections
-  | withdraw(wagon: WagonId, entry: Target, reason: Reason, DryRunOptions)
+  | withdraw(wagon: WagonId, entry: Target, reason: Reason, WithdrawOptions)
   // list a wagon's tares and weighings, with net loads and findings
   | list(wagon: WagonId)
   // print the findings that corrections, withdrawals and permits changed, for one wagon or all
@@ -43,11 +43,21 @@ type NewWagonId = WagonId where it == unicode.trim(it), "has to have no space at
 
 type Target = EntryNumber where it >= 1, "has to be an entry's number, from 1"
 
-data WeighOptions {
-  again: Bool,  // record it even if the wagon has a weighing with the same date and weight
+data TareOptions {
+  again: Bool,  // record it even if a tare with the same date and weight was withdrawn
 }
 
-data DryRunOptions {
+data WeighOptions {
+  // record it even if a weighing with the same date and weight stands or was withdrawn
+  again: Bool,
+}
+
+data CorrectOptions {
+  again: Bool,    // record it even if a tare with the same date and weight was withdrawn
+  dry_run: Bool,  // show what would change, and record nothing
+}
+
+data WithdrawOptions {
   dry_run: Bool,  // show what would change, and record nothing
 }
 
@@ -60,8 +70,9 @@ ReportOptions is cli.Cli { after as "--after ENTRY" }
 
 spec fn is_recording(command: Command) -> Bool {
   match command {
-    :add(_, _) | :permit(_, _) | :tare(_, _, _) | :weigh(_, _, _, _) => true
-    :correct(_, _, _, options) | :withdraw(_, _, _, options) => not options.dry_run
+    :add(_, _) | :permit(_, _) | :tare(_, _, _, _) | :weigh(_, _, _, _) => true
+    :correct(_, _, _, options) => not options.dry_run
+    :withdraw(_, _, _, options) => not options.dry_run
     :list(_) | :report(_, _) => false
   }
 }
@@ -71,7 +82,7 @@ spec fn is_about(entry: Entry, command: Command) -> Bool {
   match command {
     :add(id, permitted) => entry == :wagon(id, permitted)
     :permit(id, permitted) => entry == :permit(id, permitted)
-    :tare(wagon, date, weight) => entry == :tare(Reading { wagon, date, weight })
+    :tare(wagon, date, weight, _) => entry == :tare(Reading { wagon, date, weight })
     :weigh(wagon, date, weight, _) => entry == :weighing(Reading { wagon, date, weight })
     :correct(wagon, date, weight, _) => entry == :correction(Reading { wagon, date, weight })
     :withdraw(wagon, target, reason, _) =>
@@ -81,7 +92,16 @@ spec fn is_about(entry: Entry, command: Command) -> Bool {
 }
 
 spec fn has_again(command: Command) -> Bool {
-  command is :weigh(_, _, _, options) and options.again
+  match command {
+    :tare(_, _, _, options) => options.again
+    :weigh(_, _, _, options) => options.again
+    :correct(_, _, _, options) => options.again
+    :add(_, _) | :permit(_, _) | :withdraw(_, _, _, _) | :list(_) | :report(_, _) => false
+  }
+}
+
+spec fn may_repeat(command: Command) -> Bool {
+  command is :weigh(_, _, _, _) and has_again(command)
 }
 
 // Carries out a command, and returns what to print.
@@ -93,11 +113,11 @@ fn run(folder: Path, command: Command) -> Text {
 
   // It turns an entry away as a repeat just when it should.
   claim before Store.record(open, entry) {
-    has_again(command) or open.register.earlier_copy(entry) is none
+    may_repeat(command) or open.register.earlier_copy(entry) is none
   }
 
   claim if fails Repeat(_) {
-    not has_again(command) and Register.earlier_copy returned some(_) and Store.record never called
+    not may_repeat(command) and Register.earlier_copy returned some(_) and Store.record never called
   }
 
   claim before Register.earlier_copy(_, entry) { is_about(entry, command) }
@@ -108,15 +128,30 @@ fn run(folder: Path, command: Command) -> Text {
       or every number: EntryNumber { not open.register.has_withdrawn(entry, number) }
   }
 
+  // No other figures are turned away as withdrawn.
+  claim if fails WasWithdrawn(_) {
+    not has_again(command)
+      and Register.earlier_withdrawal returned some(_)
+      and Store.record never called
+  }
+
+  claim before Register.earlier_withdrawal(_, entry) { is_about(entry, command) }
+
   match command {
     :add(id, permitted) => add_wagon(folder, id, permitted)
     :permit(id, permitted) => record_permit(folder, id, permitted)
-    :tare(wagon, date, weight) => record_tare(folder, Reading { wagon, date, weight })
+    :tare(wagon, date, weight, options) =>
+      record_tare(folder, Reading { wagon, date, weight }, options.again)
     :weigh(wagon, date, weight, options) =>
       record_weighing(folder, Reading { wagon, date, weight }, options.again)
     :correct(wagon, date, weight, options) => store.change(
       folder,
-      (edit open) => correct_tare(edit open, Reading { wagon, date, weight }, options.dry_run),
+      (edit open) => correct_tare(
+        edit open,
+        Reading { wagon, date, weight },
+        options.again,
+        options.dry_run,
+      ),
     )
     :withdraw(wagon, target, reason, options) => store.change(
       folder,
@@ -143,24 +178,29 @@ fn record_permit(folder: Path, id: WagonId, permitted: Kilograms) -> Text {
   })
 }
 
-fn record_tare(folder: Path, reading: Reading) -> Text {
+fn record_tare(folder: Path, reading: Reading, again: Bool) -> Text {
   store.change(folder, (edit open) => {
     refuse_repeat(open.register, :tare(reading))
+    if not again { refuse_withdrawn(open.register, :tare(reading)) }
     open.record_tare(reading)
     output.tare_recorded(open.register.entry_count, reading)
   })
 }
 
-fn record_weighing(folder: Path, reading: Reading, allows_repeat: Bool) -> Text {
+fn record_weighing(folder: Path, reading: Reading, again: Bool) -> Text {
   store.change(folder, (edit open) => {
-    if not allows_repeat { refuse_repeat(open.register, :weighing(reading)) }
+    if not again {
+      refuse_repeat(open.register, :weighing(reading))
+      refuse_withdrawn(open.register, :weighing(reading))
+    }
+
     open.record_weighing(reading)
     wagon = open.register.wagons.get(reading.wagon) else panic("an unknown wagon is refused")
     output.weighing_recorded(open.register.entry_count, reading.wagon, wagon)
   })
 }
 
-fn correct_tare(edit open: Store, reading: Reading, is_dry_run: Bool) -> Text {
+fn correct_tare(edit open: Store, reading: Reading, again: Bool, is_dry_run: Bool) -> Text {
   claim if is_dry_run {
     Store.commit never called and identical(open.register, old open.register)
   }
@@ -179,6 +219,7 @@ fn correct_tare(edit open: Store, reading: Reading, is_dry_run: Bool) -> Text {
   }
 
   refuse_repeat(open.register, :correction(reading))
+  if not again { refuse_withdrawn(open.register, :correction(reading)) }
   correction = open.begin_correction(reading)
   effects = output.effects(correction.recomputed)
   if is_dry_run {
@@ -225,6 +266,13 @@ type Repeat { entry: Entry, earlier: EntryNumber }
 // This makes it safe to run a command again, when a crash has left it unclear whether it worked.
 fn refuse_repeat(saved: Register, entry: Entry) {
   if saved.earlier_copy(entry) is some(earlier) { fail Repeat { entry, earlier } }
+}
+
+type WasWithdrawn { by: EntryNumber }
+
+// This keeps a mistake from coming back when a shift's commands are run again.
+fn refuse_withdrawn(saved: Register, entry: Entry) {
+  if saved.earlier_withdrawal(entry) is some(by) { fail WasWithdrawn { by } }
 }
 
 fn list_weighings(folder: Path, id: WagonId) -> Text {
@@ -274,7 +322,11 @@ fn explain_repeat(repeat: Repeat) -> Text {
   "that's already recorded, as entry {repeat.earlier}{advice}"
 }
 
-// --again turns off the check that makes it safe to run a command twice.
+fn explain_withdrawn(withdrawn: WasWithdrawn) -> Text {
+  "those figures were withdrawn, by entry {withdrawn.by}. If they're right after all, add --again"
+}
+
+// On a weighing, --again turns off the check that makes it safe to run a command twice.
 fn retry_advice(command: Command) -> Str {
   if command is :weigh(_, _, _, options) and options.again {
     "once the disk works, run the command again only if `list` doesn't show it"
@@ -313,6 +365,7 @@ fn main() -> u8 {
     return match e {
       Refusal(refusal) => stop(:refused, explain(refusal))
       Repeat(repeat) => stop(:refused, explain_repeat(repeat))
+      WasWithdrawn(withdrawn) => stop(:refused, explain_withdrawn(withdrawn))
       StoreError(problem) => report_store_error(problem, options)
     }
   }

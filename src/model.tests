@@ -31,9 +31,9 @@ pub type ModelReason = typo | twice
 pub type Step =
   | add(ModelWagon)
   | permit(ModelWagon, Load)
-  | tare(ModelWagon, Day, TareWeight)
+  | tare(ModelWagon, Day, TareWeight, again: Bool)
   | weigh(ModelWagon, Day, Gross, again: Bool)
-  | correct(ModelWagon, Day, TareWeight, is_dry_run: Bool)
+  | correct(ModelWagon, Day, TareWeight, again: Bool, is_dry_run: Bool)
   | withdraw(ModelWagon, target: Target, ModelReason, is_dry_run: Bool)
   | list(ModelWagon)
   | report(ModelWagon?, After?)
@@ -42,16 +42,19 @@ pub fn Step.command(self) -> Text {
   match self {
     :add(wagon) => "add {wagon.name} {wagon.first_load}"
     :permit(wagon, kg) => "permit {wagon.name} {kg}"
-    :tare(wagon, day, kg) => "tare {wagon.name} {date(day)} {kg}"
+    :tare(wagon, day, kg, again) => "tare {wagon.name} {date(day)} {kg} {flag("--again", again)}"
     :weigh(wagon, day, gross, again) =>
-      "weigh {wagon.name} {date(day)} {gross.kg} {if again { "--again" } else { "" }}"
-    :correct(wagon, day, kg, is_dry_run) =>
-      "correct {wagon.name} {date(day)} {kg} {if is_dry_run { "--dry-run" } else { "" }}"
+      "weigh {wagon.name} {date(day)} {gross.kg} {flag("--again", again)}"
+    :correct(wagon, day, kg, again, is_dry_run) => "correct {wagon.name} {date(day)} {kg} {flag("--again", again)} {flag("--dry-run", is_dry_run)}"
     :withdraw(wagon, target, reason, is_dry_run) =>
-      "withdraw {wagon.name} {target} {reason.name} {if is_dry_run { "--dry-run" } else { "" }}"
+      "withdraw {wagon.name} {target} {reason.name} {flag("--dry-run", is_dry_run)}"
     :list(wagon) => "list {wagon.name}"
     :report(only, after) => "report {only?.name else ""} {after.map(n => "--after {n}") else ""}"
   }
+}
+
+fn flag(name: Str, is_set: Bool) -> Text {
+  if is_set { name } else { "" }
 }
 
 fn date(day: Int) -> Text { "2026-03-0{day}" }
@@ -205,6 +208,17 @@ fn check_is_new(earlier: Row?, day: Int, kg: Int, advice: Str) {
   }
 }
 
+fn check_not_withdrawn(log: [Row], kind: Kind, wagon: ModelWagon, day: Int, kg: Int) {
+  for row in reverse log {
+    :withdrawal(number, _) = row.kind else continue
+    if log[number - 1] == Row { number, kind, wagon, day, kg } {
+      fail Refused {
+        reason: "those figures were withdrawn, by entry {row.number}. If they're right after all, add --again",
+      }
+    }
+  }
+}
+
 // Returns the entry that a withdrawal names, if it may be withdrawn.
 fn check_target(log: [Row], wagon: ModelWagon, number: Int) -> Row {
   target = log.first_where(
@@ -262,9 +276,10 @@ fn Model.carry_out(edit self, step: Step) -> Text {
       @log.push(Row { number, kind: :permit, wagon, day: 0, kg })
       "Recorded entry {number}: wagon {wagon.name}, permitted load corrected from {was} kg to {kg} kg\n"
     }
-    :tare(wagon, day, kg) => {
+    :tare(wagon, day, kg, again) => {
       check_wagon(@log, wagon)
       check_is_new(latest_tare(@log, wagon, day), day, kg, "")
+      if not again { check_not_withdrawn(@log, :tare, wagon, day, kg) }
       if rows_of(@log, :weighing, wagon).any(row => row.day >= day) {
         fail Refused {
           reason: "the wagon has weighings on or after that date, so record this tare with `correct`",
@@ -276,15 +291,17 @@ fn Model.carry_out(edit self, step: Step) -> Text {
     }
     :weigh(wagon, day, gross, again) => {
       check_wagon(@log, wagon)
-      tare = latest_tare(@log, wagon, day) else fail Refused {
-        reason: "the wagon has no tare on or before that date, so record one first",
-      }
-
       advice = ". If it's a second weighing with the same result, add --again"
       if not again {
         for row in reverse rows_of(@log, :weighing, wagon) {
           check_is_new(row, day, gross.kg, advice)
         }
+
+        check_not_withdrawn(@log, :weighing, wagon, day, gross.kg)
+      }
+
+      tare = latest_tare(@log, wagon, day) else fail Refused {
+        reason: "the wagon has no tare on or before that date, so record one first",
       }
 
       @log.push(Row { number, kind: :weighing, wagon, day, kg: gross.kg })
@@ -292,10 +309,11 @@ fn Model.carry_out(edit self, step: Step) -> Text {
       "Recorded entry {number}: wagon {wagon.name} on {date(day)}, gross {gross.kg} kg, "
         + "tare {tare.kg} kg, net {net} kg, {finding(net, permitted_load(@log, wagon))}\n"
     }
-    :correct(wagon, day, kg, is_dry_run) => {
+    :correct(wagon, day, kg, again, is_dry_run) => {
       check_wagon(@log, wagon)
       advice = ". `report` shows any findings that it changed"
       check_is_new(latest_tare(@log, wagon, day), day, kg, advice)
+      if not again { check_not_withdrawn(@log, :tare, wagon, day, kg) }
       row = Row { number, kind: :tare, wagon, day, kg }
       shown = effects(@log + [row], row)
       if not is_dry_run { @log.push(row) }
@@ -364,9 +382,9 @@ pub fn random_step(edit rng: random.Rng, model: Model) -> Step {
   day = 1 + rng.below(4)
   match rng.below(29) {
     0 => :add(wagon)
-    1..=3 => :tare(wagon, day, 20 + rng.below(3))
+    1..=3 => :tare(wagon, day, 20 + rng.below(3), rng.below(2) == 0)
     4..=10 => :weigh(wagon, day, Gross.all[rng.below(5)], rng.below(3) == 0)
-    11..=16 => :correct(wagon, day, 20 + rng.below(3), rng.below(4) == 0)
+    11..=16 => :correct(wagon, day, 20 + rng.below(3), rng.below(2) == 0, rng.below(4) == 0)
     17 => :list(wagon)
     18..=22 => {
       // Most old tares have been replaced, so it's the recent ones that change findings.
@@ -402,7 +420,7 @@ test "the command agrees with the model over a long shift" {
 
     // The shift is only a good test if it reaches these.
     expect run_step(:report(none, none)).stdout.lines().size > 11
-    for words in ["RAISED", "cleared", "below tare", "net 0 kg", "Dry run", "add --again"] {
+    for words in ["RAISED", "cleared", "below tare", "net 0 kg", "Dry run", "result, add --again"] {
       expect printed.contains(words)
     }
 
@@ -411,6 +429,7 @@ test "the command agrees with the model over a long shift" {
       "- cleared",
       "RAISED, entry",
       "already withdrawn",
+      "figures were withdrawn",
       "isn't one of",
       "RAISED, permitted",
       "cleared, permitted",

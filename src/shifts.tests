@@ -99,7 +99,7 @@ fn Clerk.check_register(edit self) {
 
 fn start_shift() -> Clerk {
   var clerk = Clerk {}
-  for step in [Step.add(:a), :add(:b), :tare(:a, 1, 21), :weigh(:a, 2, :low, false)] {
+  for step in [Step.add(:a), :add(:b), :tare(:a, 1, 21, false), :weigh(:a, 2, :low, false)] {
     clerk.run(step)
   }
 
@@ -124,7 +124,7 @@ test "a second failure, anywhere in the recovery or the retry, loses and repeats
   second = Fault { kind: each(FaultKind.all), after: each(0..=changes_to_recover), seed: 2 }
   with_tool(() => {
     var clerk = start_shift()
-    step = Step.correct(:a, 2, 20, false)
+    step = Step.correct(:a, 2, 20, false, false)
     clerk.run_with(step, first)
     if first.after == changes_to_record { expect clerk.got_answer() }
     clerk.run_with(step, second)
@@ -176,7 +176,7 @@ test "with a full disk after a crash, nothing unsafe is confirmed, or shown with
   crash = Fault { kind: :kill, after: each(0..changes_to_record), seed: 0 }
   with_tool(() => {
     var clerk = start_shift()
-    step = Step.correct(:a, 2, 20, false)
+    step = Step.correct(:a, 2, 20, false, false)
     clerk.run_with(step, crash)
     set_disk_fault(:full, optional: true)
 
@@ -221,11 +221,13 @@ test "a clerk isn't told just to run a weighing with --again a second time" {
 const each_recording: List<Step> = [
   :add(:c),
   :permit(:a, 9),
-  :tare(:a, 3, 22),
+  :tare(:a, 3, 22, false),
   :weigh(:a, 2, :high, false),
   :weigh(:a, 2, :high, true),
   :weigh(:a, 2, :low, true),
-  :correct(:a, 2, 20, false),
+  :correct(:a, 2, 20, false, false),
+  :tare(:a, 3, 22, true),
+  :correct(:a, 2, 20, true, false),
   :withdraw(:a, 4, :typo, false),
 ]
 

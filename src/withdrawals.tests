@@ -34,12 +34,12 @@ test "a withdrawn weighing is listed apart, and is reported if that clears an ov
   })
 }
 
-test "a withdrawn weighing isn't a repeat, and isn't recomputed" {
+test "a withdrawn weighing isn't recomputed, and can be entered again" {
   with_yard(() => {
     _ = succeed("withdraw A 3 Mistake")
     expect succeed("correct A 2026-03-01 19900")
       .ends_with("Weighings recomputed: 1, net loads changed: 1, findings changed: 0\n")
-    expect succeed("weigh A 2026-03-10 80000").starts_with("Recorded entry 7:")
+    expect succeed("weigh A 2026-03-10 80000 --again").starts_with("Recorded entry 7:")
   })
 }
 
@@ -156,7 +156,7 @@ test "withdrawing a tare brings back the one that it replaced" {
     // This one was replaced, so no weighing has it.
     expect succeed("withdraw A 2 Misread")
       .ends_with("Weighings recomputed: 2, net loads changed: 0, findings changed: 0\n")
-    expect succeed("correct A 2026-03-01 20300").starts_with("Recorded entry 9:")
+    expect succeed("correct A 2026-03-01 20300 --again").starts_with("Recorded entry 9:")
   })
 }
 
@@ -239,6 +239,33 @@ test "a withdrawn correction doesn't come back and hide an overload" {
     _ = succeed("withdraw A 5 Misread")
     expect run_command("correct A 2026-03-15 21000") == withdrawn_by(6)
     expect succeed("list A").contains("OVERLOAD by 200 kg")
+  })
+}
+
+test "withdrawn figures are refused as a tare or a correction, naming the latest withdrawal" {
+  (first, second) = (each("tare", "correct"), each("tare", "correct"))
+  figures = "A 2026-04-01 21000"
+  with_yard(() => {
+    _ = succeed("{first} {figures}")
+    _ = succeed("withdraw A 5 Misread")
+    expect run_command("{second} {figures}") == withdrawn_by(6)
+    expect run_command("correct {figures} --dry-run") == withdrawn_by(6)
+    expect succeed("correct {figures} --dry-run --again").starts_with("Dry run")
+    expect succeed("{second} {figures} --again").starts_with("Recorded entry 7:")
+
+    // Now it's a repeat, which --again doesn't allow.
+    for flag in ["", "--again"] {
+      expect run_command("{second} {figures} {flag}").stderr
+        .contains("already recorded, as entry 7")
+    }
+
+    _ = succeed("withdraw A 7 Misread")
+    expect run_command("{first} {figures}") == withdrawn_by(8)
+
+    // It isn't a withdrawn weighing, and --again doesn't let a tare reach one.
+    _ = succeed("weigh {figures}")
+    expect run_command("tare {figures}") == withdrawn_by(8)
+    expect run_command("tare {figures} --again").stderr.contains("record this tare with `correct`")
   })
 }
 

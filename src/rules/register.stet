@@ -153,6 +153,28 @@ pub fn Register.earlier_copy(self, entry: Entry) -> EntryNumber? {
   }
 }
 
+// If an entry with the same figures was withdrawn, returns the latest withdrawal of one. This can't
+// be part of `refusal`, since a register may have saved such an entry.
+pub fn Register.earlier_withdrawal(self, entry: Entry) -> EntryNumber? {
+  claim if result is some(number) { @has_withdrawn(entry, number) }
+  claim every number: EntryNumber {
+    if @has_withdrawn(entry, number) { result is some(latest) and number <= latest }
+  }
+
+  wagon = try @wagons.get(entry.wagon_id())
+  wagon.withdrawn.filter(each => is_copy_of(entry, each.target)).max_by(each => each.by)?.by
+}
+
+fn is_copy_of(entry: Entry, recorded: Recorded) -> Bool {
+  match entry {
+    :wagon(_, _) | :withdrawal(_) | :permit(_, _) => false
+    :weighing(reading) =>
+      recorded is :weighing(was) and was.date == reading.date and was.gross == reading.weight
+    :tare(reading) | :correction(reading) =>
+      recorded is :tare(was) and was.date == reading.date and was.weight == reading.weight
+  }
+}
+
 // This is the only way that a register changes, whether the entry is new or is being replayed.
 pub fn Register.apply(edit self, entry: Entry) {
   proved require @refusal(entry) is none

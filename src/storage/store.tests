@@ -60,6 +60,16 @@ test "a saved wagon whose id ends with a no-break space doesn't stop the registe
   expect read("yard").wagons.keys() == ["A", "A\u{a0}"]
 }
 
+test "saved figures that had been withdrawn don't stop the register opening" {
+  set_up_yard()
+  change("yard", (edit store) => {
+    store.record_withdrawal(Withdrawal { wagon: "A", target: 3, reason: "Mistyped" })
+    store.record_weighing(reading(10, 80_000))
+  })
+
+  expect saved_nets() == [60_000]
+}
+
 test "a correction takes effect when it's committed, and not if it's cancelled" {
   set_up_yard()
   is_committed = each(true, false)
