@@ -205,3 +205,18 @@ test "a long log that's cut short says how many entries are left, and goes on wi
     expect succeed("weigh W1 2026-03-04 70083").starts_with("Recorded entry 85:")
   })
 }
+
+test "with the count missing too, a lost correction gets a warning" {
+  with_tool(() => {
+    ends = record_entries()
+    write_file(log_path, read_log().first_items(ends[2]))
+    remove_file(count_path)
+    expect run_step(:report(none, none))
+      == CommandResult { stdout: "No findings changed\n", stderr: no_count_warning(3) }
+  })
+}
+
+fn no_count_warning(found: Int) -> Text {
+  noun = if found == 1 { "entry" } else { "entries" }
+  "warning: found {found} {noun} but no count, so can't check for lost entries\n"
+}
