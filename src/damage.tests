@@ -220,3 +220,43 @@ fn no_count_warning(found: Int) -> Text {
   noun = if found == 1 { "entry" } else { "entries" }
   "warning: found {found} {noun} but no count, so can't check for lost entries\n"
 }
+
+const each_command: List<Step> = [
+  :add(:a),
+  :add(:b),
+  :permit(:a, 9),
+  :tare(:a, 4, 22, false),
+  :weigh(:a, 4, :low, false),
+  :correct(:a, 1, 22, false, false),
+  :correct(:a, 1, 22, false, true),
+  :withdraw(:a, 3, :typo, false),
+  :withdraw(:a, 3, :typo, true),
+  :list(:a),
+  :report(none, none),
+]
+
+test "any command that finds entries but no count says so once, and carries on" {
+  step = each(each_command)
+  left = each(0..=entries.size)
+  with_tool(() => {
+    ends = record_entries()
+    write_file(log_path, read_log().first_items(if left == 0 { 20 } else { ends[left - 1] }))
+    remove_file(count_path)
+
+    var model = Model()
+    for kept in entries[..left] { _ = model.run(kept) }
+    expected = model.run(step)
+    warning = if left == 0 { "" } else { no_count_warning(left) }
+    expect run_step(step) == CommandResult { ..expected, stderr: warning + expected.stderr }
+    expect run_step(:list(:a)) == model.run(:list(:a))
+  })
+}
+
+test "starting a register gives no warning, even after a crash" {
+  with_tool(() => {
+    simulate(only: [:crash, :power_loss], () => _ = run_command("add A 60000"))
+    for command in ["add A 60000", "list A"] {
+      expect not run_command(command).stderr.contains("warning")
+    }
+  })
+}
