@@ -57,8 +57,7 @@ An entry that isn't withdrawn is *standing*.
 - Withdrawing a weighing adds a line to the report only if it was overloaded.
 - `list` names a wagon's latest `permit` even if that went back to the figure from `add`.
 - An entry number that's too large for 64 bits is a mistake in the command line, as such a weight is.
-- If the count of entries is damaged or can't be saved, the command warns and carries on. A register
-  with no count gets one from its next command.
+- If the count of entries is damaged or can't be saved, the command warns and carries on.
 - A cut that takes no counted entry doesn't stop a command. If the log has to be rewritten because of
   it, the command warns.
 - Going on from a cut needs room for what it keeps. Until there is, every command stops with exit 3.

@@ -83,6 +83,8 @@ Dates are YYYY-MM-DD, and weights are whole kilograms.
   left. Restore a backup. Or remove the file `confirmed`, which counts them, and the register goes on
   with the whole entries before the cut. Then enter the lost ones again. Whatever is discarded is
   first copied to a file such as `entries.0.kept-1`, which the program doesn't need.
+- **If `confirmed` is missing,** a loss can't be detected. The next command warns of that, says how
+  many entries it found, and counts them afresh.
 - **If the log is altered,** every command says that it's damaged, and only a backup helps. But some
   changes can't be told from a cut, and are treated as one. They are a change to the log's last
   entry, zeros in place of its latest entries, and the removal of the log file that's in use. So is
@@ -168,8 +170,9 @@ finding against the permitted load again as they print it.
   rules reject.
 - **Damage** to an entry, or its loss, is reported and stops every command. A small log is cut, zeroed
   and altered at each of its bytes, both before and after it has been copied to its other file. Going
-  on from a cut is tried with kills, power cuts and disk failures. A loss goes unnoticed if the count of entries is lost or put back
-  along with them, as it is when an older backup is restored.
+  on from a cut is tried with kills, power cuts and disk failures. A loss goes unnoticed if the count
+  of entries is put back along with them, as it is when an older backup is restored. If the count is
+  lost too, there's only a warning, and none if no entry is left.
 - **The command line and all that's printed,** including the counts of what was recomputed, the
   reason for a refusal, and which lines `list` and `report` show. Every command is compared with a
   slow model of the spec.

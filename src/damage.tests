@@ -52,7 +52,7 @@ fn surviving_entries() -> Int? {
   first = run_step(:report(none, none))
   if first.stderr.contains("to go on without") {
     remove_file(count_path)
-    expect run_step(:report(none, none)).exit_code == 0  // src/cuts.tests checks its warnings.
+    expect run_step(:report(none, none)).exit_code == 0  // Other tests check its warnings.
   }
 
   shown = all_reads.map(step => run_step(step))

@@ -34,8 +34,12 @@ pub type StoreError =
   | not_saved(Text)
   | maybe_saved(Text)  // The entry couldn't be saved or taken back, so the next run may find it.
 
+// What the count's file says. There's none in a new register, or if it was removed so as to go on
+// without lost entries.
+type Count = missing | damaged | counted(Int)
+
 // An open register. No other run can use its folder meanwhile.
-pub unique type Store { pub readonly register: Register, log: wal.BlockingLog, saved_count: Int }
+pub unique type Store { pub readonly register: Register, log: wal.BlockingLog, saved_count: Count }
 
 // Makes an empty register in the folder, unless it has one.
 pub fn create(folder: Path) {
@@ -75,6 +79,8 @@ pub fn change<R, E>(folder: Path, work: fn(edit Store) -> R fails E) -> R {
 
   // Otherwise `work` might tell the clerk that an entry is there, and a power cut then lose it.
   if not store.log.repair() { fail StoreError.cannot_open("the disk is full or failing") }
+
+  // A new register gets a count of 0 here, so a crash never leaves it with entries but no count.
   store.save_count(folder)
 
   outcome = work(edit store)
@@ -95,10 +101,15 @@ fn wait_for_turn(folder: Path) -> io.Lock {
 fn open(folder: Path) -> Store {
   // A register never opens with fewer entries than were counted.
   claim if succeeds {
-    read_count returned result.saved_count and result.register.entry_count >= result.saved_count
+    read_count returned result.saved_count
+      and if result.saved_count is :counted(count) { result.register.entry_count >= count }
   }
 
   saved_count = read_count(folder)
+  if saved_count is :damaged {
+    Log.line("warning: the count of entries is damaged, so the log can't be checked against it")
+  }
+
   for name in log_files { keep_partial_entry(folder, name, saved_count) }
   if open_whole_log(folder, saved_count) is some(store) { return store }
   mend_cut_log(folder, saved_count)
@@ -106,7 +117,7 @@ fn open(folder: Path) -> Store {
 }
 
 // Returns none if server/wal refuses the log's files, which may only be cut short.
-fn open_whole_log(folder: Path, saved_count: Int) -> Store? {
+fn open_whole_log(folder: Path, saved_count: Count) -> Store? {
   var register = Register.new(), is_rejected = false
   log = wal.open_blocking(folder, log_name, record => {
     is_rejected = not replay(edit register, record)
@@ -117,22 +128,28 @@ fn open_whole_log(folder: Path, saved_count: Int) -> Store? {
     return none
   }
 
-  if register.entry_count < saved_count {
-    fail StoreError.entries_lost(register.entry_count, saved_count)
+  check_count(register.entry_count, saved_count)
+  if saved_count is :missing and register.entry_count > 0 {
+    noun = if register.entry_count == 1 { "entry" } else { "entries" }
+    Log.line(
+      "warning: found {register.entry_count} {noun} but no count, so can't check for lost entries"
+    )
   }
 
   Store { register, log, saved_count }
 }
 
+fn check_count(found: Int, saved_count: Count) {
+  if saved_count is :counted(count) and found < count { fail StoreError.entries_lost(found, count) }
+}
+
 // Rewrites a log that's cut short so that it opens, unless the count asks for more than it has.
 // That takes one save, which a crash can't leave half done.
-fn mend_cut_log(folder: Path, saved_count: Int) {
+fn mend_cut_log(folder: Path, saved_count: Count) {
   {
     files = log_files.map(name => io.read("{folder}/{name}"))
     cut = cuts.find(files) else fail StoreError.damaged
-    if cut.whole_entries < saved_count {
-      fail StoreError.entries_lost(cut.whole_entries, saved_count)
-    }
+    check_count(cut.whole_entries, saved_count)
 
     for at, name in log_files { keep(folder, name, files[at]) }
     Log.line("warning: the log was cut short. Its whole entries are used, and its old files kept")
@@ -144,16 +161,15 @@ fn mend_cut_log(folder: Path, saved_count: Int) {
 
 // server/wal drops an entry that's cut in two as it opens the log, and its own copy of that may not
 // outlast the next crash. One that comes after all that were counted is just a crash's leftover.
-fn keep_partial_entry(folder: Path, name: Str, saved_count: Int) {
+fn keep_partial_entry(folder: Path, name: Str, saved_count: Count) {
   {
     file = io.open("{folder}/{name}")
     size = file.size()
     ending = file.read_exact(max(size - cuts.ending_size, 0), min(size, cuts.ending_size))
     if ending is some(last) and not cuts.may_end_mid_line(last) { return }
     partial = cuts.partial_line(file.read_all()) else return
-    if saved_count == 0 or partial.entries_before < saved_count {
-      keep(folder, name, partial.bytes)
-    }
+    if saved_count is :counted(count) and count <= partial.entries_before { return }
+    keep(folder, name, partial.bytes)
   } catch e {
     if e.reason is not :missing { fail StoreError.cannot_open("{e}") }
   }
@@ -169,29 +185,25 @@ fn keep(folder: Path, name: Str, contents: [u8]) {
   }
 }
 
-// There's no file before the first entry, or if it was removed so as to go on without lost ones.
-fn read_count(folder: Path) -> Int {
+fn read_count(folder: Path) -> Count {
   saved = io.read("{folder}/{count_name}") catch e {
-    if e.reason is :missing { return 0 }
+    if e.reason is :missing { return :missing }
     fail StoreError.cannot_open("{e}")
   }
 
-  saved.trim().to_int() else {
-    Log.line("warning: the count of entries is damaged, so the log can't be checked against it")
-    0
-  }
+  :counted(saved.trim().to_int() else return :damaged)
 }
 
 // Call this only while every entry is safe in the log. They stay so if it fails, so it just warns.
 fn Store.save_count(edit self, folder: Path) {
   count = @register.entry_count
-  if count == @saved_count { return }
+  if @saved_count == :counted(count) { return }
   io.save("{folder}/{count_name}", "{count}\n") catch e {
     Log.line("warning: the count of entries can't be saved, so losing the last may go unseen: {e}")
     return
   }
 
-  @saved_count = count
+  @saved_count = :counted(count)
 }
 
 fn replay(edit register: Register, record: [u8]) -> Bool {
