@@ -175,3 +175,11 @@ test "a wagon can't be added under an id with any kind of space at either end" {
     expect succeed("add '31{space}80' 50000").starts_with("Recorded entry 5:")
   })
 }
+
+test "an invisible character can't make a wagon's twin, or pass for a reason" {
+  with_yard(() => {
+    expect run_command("add \u{feff}A 60000").exit_code == 2
+    expect run_command("add A\u{200b} 60000").exit_code == 2
+    expect run_command("withdraw A 3 \u{200b}").exit_code == 2
+  })
+}
