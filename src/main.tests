@@ -183,3 +183,45 @@ test "an invisible character can't make a wagon's twin, or pass for a reason" {
     expect run_command("withdraw A 3 \u{200b}").exit_code == 2
   })
 }
+
+// Unicode's Default_Ignorable_Code_Point, written out so as not to depend on the program's library.
+const ignorable_ranges: List<(Int, Int)> = [
+  (0xad, 0xad),
+  (0x34f, 0x34f),
+  (0x61c, 0x61c),
+  (0x115f, 0x1160),
+  (0x17b4, 0x17b5),
+  (0x180b, 0x180f),
+  (0x200b, 0x200f),
+  (0x202a, 0x202e),
+  (0x2060, 0x206f),
+  (0x3164, 0x3164),
+  (0xfe00, 0xfe0f),
+  (0xfeff, 0xfeff),
+  (0xffa0, 0xffa0),
+  (0xfff0, 0xfff8),
+  (0x1bca0, 0x1bca3),
+  (0x1d173, 0x1d17a),
+  (0xe0000, 0xe0fff),
+]
+
+test "no default-ignorable character can be in a new id, or be all that a reason shows" {
+  (first, last) = each(ignorable_ranges)
+  with_yard(() => {
+    for code in first..=last {
+      mark = Char.of(u32(code)) else panic("it's a character")
+      id = ["{mark}AB", "A{mark}B", "AB{mark}", "{mark}"][code % 4]
+      expect run_command("add '{id}' 1").exit_code == 2
+      reason = ["{mark}", "{mark} {mark}", "{mark}\u{3000}\u{200b}"][code % 3]
+      expect run_command("withdraw A 3 '{reason}'").exit_code == 2
+
+      // Marks that change the direction of text count as control characters.
+      if code == first and not mark.is_unsafe_to_print() {
+        _ = succeed("withdraw A 3 '{mark}Ty{mark}po{mark}' --dry-run")
+      }
+    }
+
+    // Letters that only look alike are still allowed. This one is Cyrillic.
+    expect succeed("add \u{410} 1").starts_with("Recorded entry 5:")
+  })
+}
