@@ -4,6 +4,9 @@
 1. **Should `permit` itself show the findings that it changes,** as `correct` and `withdraw` do? Its
    ticket gives one line of output, and doesn't mention findings. So it prints just that line, and
    the findings that it raises or clears go in `report`, since none may change unnoticed.
+2. **May a withdrawal's reason have a mark that changes the direction of text,** such as U+202E? Those
+   are default-ignorable, which a reason may have. But they also count as control characters, since
+   they can rearrange what `list` shows, so they're exit 2.
 
 ## Rules that must always hold
 An entry that isn't withdrawn is *standing*.
@@ -28,6 +31,8 @@ An entry that isn't withdrawn is *standing*.
 12. A confirmed entry that's still whole before a cut can be got back, even after a crash while going
     on. What going on discards is kept in the folder. An altered log is never mended.
 13. A withdrawn entry's figures are never recorded afresh without `--again`.
+14. An existing register opens with the same entries, and its wagons stay usable, whatever their ids
+    and reasons.
 
 ## Other rules
 - An entry is confirmed once it's safe on disk, and "Recorded" is only printed after that. So the one
@@ -37,10 +42,9 @@ An entry that isn't withdrawn is *standing*.
 - A correction may be dated before the wagon's first tare, or after its last weighing.
 - A gross weight below the tare gives a negative net load, which is kept and isn't an overload.
 - Dates aren't compared with the clock, so one in the future is accepted. So is an unlikely weight.
-- Ids are compared exactly. `a1` isn't `A1`, and two ids that only look alike are two wagons.
+- Ids are compared exactly. `a1` isn't `A1`.
 - An id, or the reason for a withdrawal, can't be empty, have a control character, or begin or end
-  with a space of any kind. A wagon that's already saved with a no-break space or the like at one end
-  can still be used.
+  with a space of any kind. A reason may have invisible characters, but not just those and spaces.
 - Every weight, and the permitted load, is at least 1 kg.
 - A tare or a correction counts as a repeat only while it has the figures of the standing tare for
   that date. So going back to a tare that was replaced is a new entry, unless a withdrawal has already

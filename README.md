@@ -44,6 +44,9 @@ Dates are YYYY-MM-DD, and weights are whole kilograms.
     $ wagons permit W1 61000
     Recorded entry 7: wagon W1, permitted load corrected from 60000 kg to 61000 kg
 
+- **`add`** refuses an id with an invisible character (one that Unicode calls default-ignorable), such
+  as a byte order mark. Letters that merely look alike, such as a Latin and a Cyrillic A, still make
+  two wagons.
 - **The tare in force** on a day is the one with the latest date up to that day. If several have
   that date, it's the last one recorded. A weighing with no tare in force is refused.
 - **`tare`** never changes a weighing, so it's refused if the wagon has one on or after its date.

@@ -31,15 +31,22 @@ type Command =
   // record a late tare, and recompute the weighings from its date on
   | correct(wagon: WagonId, date: Date, tare_kg: Kilograms, CorrectOptions)
   // take back one of a wagon's weighings, tares or corrections
-  | withdraw(wagon: WagonId, entry: Target, reason: Reason, WithdrawOptions)
+  | withdraw(wagon: WagonId, entry: Target, reason: NewReason, WithdrawOptions)
   // list a wagon's tares and weighings, with net loads and findings
   | list(wagon: WagonId)
   // print the findings that corrections, withdrawals and permits changed, for one wagon or all
   | report(wagon: WagonId?, ReportOptions)
 
-// A WagonId only rules out ASCII spaces at its ends. It can't be made stricter, since a register
-// that has saved one with another kind of space would no longer open.
-type NewWagonId = WagonId where it == unicode.trim(it), "has to have no space at either end"
+// WagonId and Reason can't be made stricter, since a register that has saved one that these rule
+// out would no longer open.
+type NewWagonId = WagonId
+  where it == unicode.trim(it)
+      and not it.char_list().any(each => unicode.is_default_ignorable(each)),
+    "has to have no space at either end, and no invisible characters"
+
+type NewReason = Reason
+  where it.char_list().any(each => not each.is_space() and not unicode.is_default_ignorable(each)),
+    "has to say why, with more than spaces and invisible characters"
 
 type Target = EntryNumber where it >= 1, "has to be an entry's number, from 1"
 

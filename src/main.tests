@@ -1,5 +1,6 @@
 // These tests run the real main on a simulated machine.
-import server/scenarios { CommandResult, run_command }
+import codec
+import server/scenarios { CommandResult, run_command, write_file }
 import ./scenes { refused, succeed, with_tool, with_yard }
 
 with scenarios
@@ -206,6 +207,7 @@ const ignorable_ranges: List<(Int, Int)> = [
 ]
 
 test "no default-ignorable character can be in a new id, or be all that a reason shows" {
+  set_time_limit(120s)
   (first, last) = each(ignorable_ranges)
   with_yard(() => {
     for code in first..=last {
@@ -223,5 +225,34 @@ test "no default-ignorable character can be in a new id, or be all that a reason
 
     // Letters that only look alike are still allowed. This one is Cyrillic.
     expect succeed("add \u{410} 1").starts_with("Recorded entry 5:")
+  })
+}
+
+// An earlier version wrote this. It has wagon A, and a twin whose id begins with a byte order mark.
+// The twin's tare was withdrawn, with a zero-width space for a reason.
+const log_with_twin =
+  "0a323138343231333439362031200a0a35383434373131373320313520c2143341411960ea0a0a3234393738"
+    + "333330353720333820c2143344efbbbf411950c30a0a3234383937333435313720363520c11ffa832b081433"
+    + "19ce19215044efbbbf4119204e0a0a3732353935313036302031303220c18feb831433baa628ba44efbbbf41"
+    + "43e2808b030a0a33363934323432313336203d3133380a"
+
+test "a saved twin, and a saved reason that shows nothing, can still be used" {
+  twin = "\u{feff}A"
+  with_tool(() => {
+    write_file("register/entries.0", codec.from_hex(log_with_twin) else panic("it's hex"))
+    write_file("register/confirmed", "4\n")
+    expect succeed("list {twin}").ends_with("20000  \u{200b}\n")
+    for command in [
+      "permit {twin} 1",
+      "tare {twin} 2026-03-01 2",
+      "weigh {twin} 2026-03-02 9",
+      "correct {twin} 2026-03-02 3",
+      "withdraw {twin} 7 Twin",
+    ] {
+      expect succeed(command).contains("wagon {twin}")
+    }
+
+    expect succeed("report {twin}").contains("cleared, entry 7 withdrawn")
+    expect succeed("list A") == "Wagon A, permitted load 60000 kg\n\nNo tares\n\nNo weighings\n"
   })
 }

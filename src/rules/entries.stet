@@ -20,7 +20,7 @@ fn is_wagon_id(text: Str) -> Bool {
 // A weight from the weighbridge: a wagon's tare if it was empty, or else its gross weight.
 pub data Reading { wagon: WagonId, date: Date, weight: Kilograms }
 
-// It has the same rules as a new wagon's id.
+// It has the rules of a wagon's id, and no space of any kind at either end.
 pub type Reason = Text
   where is_wagon_id(it) and it == unicode.trim(it),
     "has to say why, with no control characters and no space at either end"
