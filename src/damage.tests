@@ -260,3 +260,12 @@ test "starting a register gives no warning, even after a crash" {
     }
   })
 }
+
+test "with both log files gone, `list` and `weigh` say that the entries are lost" {
+  step = each(Step.list(:a), :weigh(:a, 4, :low, false))
+  with_tool(() => {
+    _ = record_entries()
+    for path in [log_path, "register/entries.1"] { remove_file(path) }
+    expect run_step(step) == entries_lost(0)
+  })
+}
