@@ -269,3 +269,32 @@ test "with both log files gone, `list` and `weigh` say that the entries are lost
     expect run_step(step) == entries_lost(0)
   })
 }
+
+test "whichever files are gone, every command tells a loss from a folder with no register" {
+  step = each(each_command)
+  (has_spare, count) = (each(false, true), each("5\n", "0\n", "five\n", "none"))
+  with_tool(() => {
+    _ = record_entries()
+    remove_file(log_path)
+    if not has_spare { remove_file("register/entries.1") }
+    if count == "none" { remove_file(count_path) } else { write_file(count_path, count) }
+
+    outcome = run_step(step)
+    if count == "5\n" {
+      expect outcome == entries_lost(0)
+    } else if has_spare or step is :add(_) {
+      var model = Model()
+      expected = model.run(step)
+      expect outcome.exit_code == expected.exit_code and outcome.stdout == expected.stdout
+      return
+    } else {
+      expect outcome == CommandResult {
+        exit_code: 3,
+        stderr: "wagons: there's no register in \"register\". Adding a wagon starts one\n",
+      }
+    }
+
+    // A new log would be in the way of a backup's.
+    if not has_spare { expect read_file_bytes(log_path) is none }
+  })
+}
