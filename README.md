@@ -82,7 +82,7 @@ Dates are YYYY-MM-DD, and weights are whole kilograms.
   and only that user's account can read the entries. Commands that run at once take turns. To make
   a backup, copy the whole folder while no command is running. Once a register has a withdrawal or
   a permit, a version of the program from before that command takes it for damaged.
-- **If entries are lost,** as when a file is cut short, every command stops and says how many are
+- **If entries are lost,** as when the log is cut short or removed, every command stops and says how many are
   left. Restore a backup. Or remove the file `confirmed`, which counts them, and the register goes on
   with the whole entries before the cut. Then enter the lost ones again. Whatever is discarded is
   first copied to a file such as `entries.0.kept-1`, which the program doesn't need.

@@ -66,6 +66,10 @@ test "two commands at once can start a register" {
   with_tool(() => check_concurrent("add A 1", "add B 2", reads: reads))
 }
 
+test "a register that's being started isn't taken for one that has lost its log" {
+  with_tool(() => check_concurrent("add A 1", "list B", reads: reads))
+}
+
 test "a crash as the register is started doesn't stop it being used" {
   with_tool(() => {
     simulate(() => _ = run_command("add A 60000"))

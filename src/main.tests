@@ -65,6 +65,8 @@ test "each folder has its own register" {
       stderr: "wagons: there's no register in \"north\". Adding a wagon starts one\n",
     }
 
+    expect run_command("--register register/confirmed list A").stderr
+      .contains("there's no register")
     expect succeed("--register north add A 1").starts_with("Recorded entry 1:")
     expect succeed("list A").starts_with("Wagon A, permitted load 60000 kg")
   })

@@ -43,7 +43,7 @@ pub unique type Store { pub readonly register: Register, log: wal.BlockingLog, s
 
 // Makes an empty register in the folder, unless it has one.
 pub fn create(folder: Path) {
-  if has_log(folder) { return }
+  if has_register(folder) { return }
   io.make_folders(folder) catch e { fail StoreError.cannot_open("{e}") }
   _lock = wait_for_turn(folder)
   _ = open(folder)
@@ -54,7 +54,7 @@ pub fn read(folder: Path) -> Register {
   // Counting an entry that a power cut could still take would lock the yard out of its register.
   claim before Store.save_count(_, _) { wal.BlockingLog.is_ok returned true }
 
-  if not has_log(folder) { fail StoreError.no_register }
+  if not has_register(folder) { fail StoreError.no_register }
   _lock = wait_for_turn(folder)
 
   // `wal.read` wouldn't do, since it can show an entry that a killed run wrote and never synced.
@@ -73,7 +73,7 @@ pub fn read(folder: Path) -> Register {
 pub fn change<R, E>(folder: Path, work: fn(edit Store) -> R fails E) -> R {
   claim before Store.save_count(_, _) { wal.BlockingLog.repair returned true }
 
-  if not has_log(folder) { fail StoreError.no_register }
+  if not has_register(folder) { fail StoreError.no_register }
   _lock = wait_for_turn(folder)
   var store = open(folder)
 
@@ -88,7 +88,18 @@ pub fn change<R, E>(folder: Path, work: fn(edit Store) -> R fails E) -> R {
   outcome
 }
 
-// Opening a log would create it, which a mistyped folder mustn't do.
+// Opening a log would create it, which a mistyped folder mustn't do. Fails if there's no log, but
+// the count shows that there was one.
+fn has_register(folder: Path) -> Bool {
+  if has_log(folder) { return true }
+  saved_count = read_count(folder)
+
+  // Another run may have started the register, and counted its entry, since the first look.
+  if has_log(folder) { return true }
+  check_count(0, saved_count)
+  false
+}
+
 fn has_log(folder: Path) -> Bool {
   log_files.any(name => io.exists("{folder}/{name}")) catch e { fail StoreError.cannot_open("{e}") }
 }
@@ -187,7 +198,7 @@ fn keep(folder: Path, name: Str, contents: [u8]) {
 
 fn read_count(folder: Path) -> Count {
   saved = io.read("{folder}/{count_name}") catch e {
-    if e.reason is :missing { return :missing }
+    if e.reason is :missing | :not_folder { return :missing }
     fail StoreError.cannot_open("{e}")
   }
 
