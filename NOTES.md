@@ -1,10 +1,7 @@
 # Notes
 
 ## Open questions about the spec
-1. **Should `permit` itself show the findings that it changes,** as `correct` and `withdraw` do? Its
-   ticket gives one line of output, and doesn't mention findings. So it prints just that line, and
-   the findings that it raises or clears go in `report`, since none may change unnoticed.
-2. **May a withdrawal's reason have a mark that changes the direction of text,** such as U+202E? Those
+1. **May a withdrawal's reason have a mark that changes the direction of text,** such as U+202E? Those
    are default-ignorable, which a reason may have. But they also count as control characters, since
    they can rearrange what `list` shows, so they're exit 2.
 
@@ -27,7 +24,7 @@ An entry that isn't withdrawn is *standing*.
 9. A withdrawal changes no other wagon, and no weighing dated before the entry that it withdraws.
 10. A `permit` alters no gross weight, tare or net load, and no other wagon.
 11. A `permit` that has printed "Recorded" survives a crash. One that was cut off and is run again is
-    recorded just once.
+    recorded just once, if no other `permit` for that wagon came between.
 12. A confirmed entry that's still whole before a cut can be got back, even after a crash while going
     on. What going on discards is kept in the folder. An altered log is never mended.
 13. A withdrawn entry's figures are never recorded afresh without `--again`.

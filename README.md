@@ -69,15 +69,15 @@ Dates are YYYY-MM-DD, and weights are whole kilograms.
   For a permit, Correction is its number, Effective is "-", Tare is the weighing's, and the line ends
   with the new permitted load.
 - **After a crash,** run the command that was cut off again. If it had got through, you're told so
-  and nothing is added. For the same reason, a real second weighing with the same wagon, date and
-  weight needs `--again`. That turns the check off, so look at `list` before you repeat one of those.
-  On `tare` and `correct`, `--again` only allows withdrawn figures, and a repeat is still refused.
+  and nothing is added. For a `permit`, that holds only if no other `permit` for that wagon came
+  between. Since a repeat is refused, a real second weighing with the same wagon, date and weight
+  needs `--again`. That turns the check off, so look at `list` before you repeat one of those. On
+  `tare` and `correct`, `--again` only allows withdrawn figures, and a repeat is still refused.
 - **Running a whole shift again** can still record these twice:
   - a `weigh --again`;
   - a `tare --again` or `correct --again` whose entry has since been withdrawn;
   - a tare or correction that another of the same date has since replaced, which it replaces in turn;
-  - a `permit`, if another `permit` for that wagon came between. That goes for one that was cut off
-    too, so look at `list` first if someone else may have run one.
+  - a `permit`, if another `permit` for that wagon came between.
 - **The files** are in ./register, or the folder given by `--register`. The first `add` creates them,
   and only that user's account can read the entries. Commands that run at once take turns. To make
   a backup, copy the whole folder while no command is running. Once a register has a withdrawal or
