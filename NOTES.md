@@ -26,7 +26,8 @@ An entry that isn't withdrawn is *standing*.
 11. A `permit` that has printed "Recorded" survives a crash. One that was cut off and is run again is
     recorded just once, if no other `permit` for that wagon came between.
 12. A confirmed entry that's still whole before a cut can be got back, even after a crash while going
-    on. What going on discards is kept in the folder. An altered log is never mended.
+    on. What going on discards is kept in the folder. A log that can be seen to be altered is
+    never mended.
 13. A withdrawn entry's figures are never recorded afresh without `--again`.
 14. An existing register opens with the same entries, and its wagons stay usable, whatever their ids
     and reasons.

@@ -88,10 +88,9 @@ Dates are YYYY-MM-DD, and weights are whole kilograms.
   first copied to a file such as `entries.0.kept-1`, which the program doesn't need.
 - **If `confirmed` is missing,** a loss can't be detected. The next command warns of that, says how
   many entries it found, and counts them afresh.
-- **If the log is altered,** every command says that it's damaged, and only a backup helps. But some
-  changes can't be told from a cut, and are treated as one. They are a change to the log's last
-  entry, zeros in place of its latest entries, and the removal of the log file that's in use. So is
-  the removal of whole lines from a log that's also cut short.
+- **If the log is altered,** every command says that it's damaged, and only a backup helps. But where
+  a change can't be told from a cut, it's treated as one. That can happen with a change to the last
+  entry, zeros in place of the latest entries, or whole lines missing from a log that's also cut.
 
 | Exit code | Meaning |
 |-|-|

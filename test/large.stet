@@ -129,8 +129,19 @@ fn main() {
     13,
     "recomputed: 1000, net loads changed: 10, findings changed: 10",
   )
+  expect_lines(
+    "{program} correct W7 2020-01-01 19999 --dry-run --again",
+    13,
+    "findings changed: 10",
+  )
   expect_lines("{program} permit W7 59999", 1, "corrected from 60000 kg to 59999 kg")
   expect_lines("{program} report --after 1102006", 991, "RAISED, permitted load 59999 kg")
+
+  // This cuts the last entry in two.
+  write_register(add => each_entry(add))
+  log = io.read("register/entries.1")
+  io.save("register/entries.1", log[..log.size - 30])
+  expect_lines("{program} add NEW 60000", 1, "Recorded entry 1102000:")
 
   without = time_to_open(program, none)
   for mistake in Mistake.all {
