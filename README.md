@@ -44,9 +44,9 @@ Dates are YYYY-MM-DD, and weights are whole kilograms.
     $ wagons permit W1 61000
     Recorded entry 7: wagon W1, permitted load corrected from 60000 kg to 61000 kg
 
-- **`add`** refuses an id with an invisible character (one that Unicode calls default-ignorable), such
-  as a byte order mark. Letters that merely look alike, such as a Latin and a Cyrillic A, still make
-  two wagons.
+- **`add`** refuses an id with an invisible character (one that Unicode calls default-ignorable),
+  such as a byte order mark. Letters that merely look alike, such as a Latin and a Cyrillic A, still
+  make two wagons.
 - **The tare in force** on a day is the one with the latest date up to that day. If several have
   that date, it's the last one recorded. A weighing with no tare in force is refused.
 - **`tare`** never changes a weighing, so it's refused if the wagon has one on or after its date.
@@ -82,10 +82,10 @@ Dates are YYYY-MM-DD, and weights are whole kilograms.
   and only that user's account can read the entries. Commands that run at once take turns. To make
   a backup, copy the whole folder while no command is running. Once a register has a withdrawal or
   a permit, a version of the program from before that command takes it for damaged.
-- **If entries are lost,** as when the log is cut short or removed, every command stops and says how many are
-  left. Restore a backup. Or remove the file `confirmed`, which counts them, and the register goes on
-  with the whole entries before the cut. Then enter the lost ones again. Whatever is discarded is
-  first copied to a file such as `entries.0.kept-1`, which the program doesn't need.
+- **If entries are lost,** as when the log is cut short or removed, every command stops and says how
+  many are left. Restore a backup. Or remove the file `confirmed`, which counts them, and the
+  register goes on with the whole entries before the cut. Then enter the lost ones again. Whatever
+  is discarded is first copied to a file such as `entries.0.kept-1`, which the program doesn't need.
 - **If `confirmed` is missing,** a loss can't be detected. The next command warns of that, says how
   many entries it found, and counts them afresh.
 - **If the log is altered,** every command says that it's damaged, and only a backup helps. But where
@@ -170,11 +170,11 @@ finding against the permitted load again as they print it.
   relies on a real disk keeping what it syncs.
 - **Opening the register:** that it reads every entry once and in order, and stops at one that the
   rules reject.
-- **Damage** to an entry, or its loss, is reported and stops every command. A small log is cut, zeroed
-  and altered at each of its bytes, both before and after it has been copied to its other file. Going
-  on from a cut is tried with kills, power cuts and disk failures. A loss goes unnoticed if the count
-  of entries is put back along with them, as it is when an older backup is restored. If the count is
-  lost too, there's only a warning, and none if no entry is left.
+- **Damage** to an entry, or its loss, is reported and stops every command. A small log is cut,
+  zeroed and altered at each of its bytes, both before and after it has been copied to its other
+  file. Going on from a cut is tried with kills, power cuts and disk failures. A loss goes unnoticed
+  if the count of entries is put back along with them, as it is when an older backup is restored. If
+  the count is lost too, there's only a warning, and none if no entry is left.
 - **The command line and all that's printed,** including the counts of what was recomputed, the
   reason for a refusal, and which lines `list` and `report` show. Every command is compared with a
   slow model of the spec.
