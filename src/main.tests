@@ -258,3 +258,40 @@ test "a saved twin, and a saved reason that shows nothing, can still be used" {
     expect succeed("list A") == "Wagon A, permitted load 60000 kg\n\nNo tares\n\nNo weighings\n"
   })
 }
+
+test "a wagon with spaces in its number is corrected, weighed and reported in a named folder" {
+  id = "31 80 6650 123-4"
+  with_tool(() => {
+    expect succeed("--register north add '{id}' 60000")
+      == "Recorded entry 1: wagon {id}, permitted load 60000 kg\n"
+    expect succeed("--register north correct '{id}' 2026-03-01 20000") == """
+      Recorded entry 2: wagon {id}, tare corrected to 20000 kg from 2026-03-01
+      Weighings recomputed: 0, net loads changed: 0, findings changed: 0
+
+      """
+    expect succeed("--register north weigh '{id}' 2026-03-04 80100")
+      == "Recorded entry 3: wagon {id} on 2026-03-04, gross 80100 kg, tare 20000 kg, net 60100 kg, "
+        + "OVERLOAD by 100 kg\n"
+    expect run_command("--register north tare '{id}' 2026-03-04 20200") == refused(
+      "the wagon has weighings on or after that date, so record this tare with `correct`"
+    )
+    expect succeed("--register north correct '{id}' 2026-03-01 20200 --dry-run") == """
+      Dry run, nothing recorded: wagon {id}, tare corrected to 20200 kg from 2026-03-01
+      Weighings recomputed: 1, net loads changed: 1, findings changed: 1
+      Weighing  Date        Old net  New net  Overload
+             3  2026-03-04    60100    59900  cleared
+
+      """
+
+    reversed = run_command("--register north withdraw '{id}' 3 'Gross\u{202e}mistyped'")
+    expect reversed.exit_code == 2 and reversed.stdout == "" and reversed.stderr.contains("control")
+
+    expect succeed("--register north permit '{id}' 60100")
+      == "Recorded entry 4: wagon {id}, permitted load corrected from 60000 kg to 60100 kg\n"
+    expect succeed("--register north report '{id}' --after 3") == """
+      Correction  Wagon             Effective   Tare  Weighing  Date        Old net  New net  Overload
+               4  31 80 6650 123-4  -          20000         3  2026-03-04    60100    60100  cleared, permitted load 60100 kg
+
+      """
+  })
+}
