@@ -12,10 +12,10 @@ const max_log_size = 260
 // The first has a permitted load of 10, whose byte is a line ending.
 const entries: List<Step> = [
   :add(:a),
-  :tare(:a, 1, 21, false),
-  :weigh(:a, 2, :low, false),
-  :correct(:a, 2, 20, false, false),
-  :weigh(:a, 3, :high, false),
+  :tare(:a, 1, 21, again: false),
+  :weigh(:a, 2, :low, again: false),
+  :correct(:a, 2, 20, again: false, is_dry_run: false),
+  :weigh(:a, 3, :high, again: false),
 ]
 
 // A log is copied to its other file after a crash, and now and then as it grows.
@@ -81,7 +81,7 @@ fn expect_to_go_on_with(count: Int) {
 }
 
 fn expect_loss_reported(left: Int) {
-  for step in [Step.list(:a), :add(:b), :weigh(:a, 4, :low, false)] {
+  for step in [Step.list(:a), :add(:b), :weigh(:a, 4, :low, again: false)] {
     expect run_step(step) == CommandResult {
       exit_code: 3,
       stderr: "wagons: the register in \"register\" has only {left} of its {entries.size} entries. "

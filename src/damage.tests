@@ -13,10 +13,10 @@ const max_log_size = 240
 
 const entries: List<Step> = [
   :add(:a),
-  :tare(:a, 1, 21, false),
-  :weigh(:a, 2, :low, false),
-  :correct(:a, 2, 20, false, false),
-  :weigh(:a, 3, :high, false),
+  :tare(:a, 1, 21, again: false),
+  :weigh(:a, 2, :low, again: false),
+  :correct(:a, 2, 20, again: false, is_dry_run: false),
+  :weigh(:a, 3, :high, again: false),
 ]
 
 // The file has zeros after its contents, as room for more.
@@ -128,7 +128,12 @@ test "an overload doesn't vanish unnoticed when the log loses the correction tha
 
 test "any command brings a count that's missing or behind up to date" {
   count = each("", "4\n")
-  step = each(Step.list(:a), :report(none, none), :correct(:a, 1, 22, false, true), entries[4])
+  step = each(
+    Step.list(:a),
+    :report(none, none),
+    :correct(:a, 1, 22, again: false, is_dry_run: true),
+    entries[4],
+  )
   with_tool(() => {
     ends = record_entries()
     if count == "" { remove_file(count_path) } else { write_file(count_path, count) }
@@ -225,12 +230,12 @@ const each_command: List<Step> = [
   :add(:a),
   :add(:b),
   :permit(:a, 9),
-  :tare(:a, 4, 22, false),
-  :weigh(:a, 4, :low, false),
-  :correct(:a, 1, 22, false, false),
-  :correct(:a, 1, 22, false, true),
-  :withdraw(:a, 3, :typo, false),
-  :withdraw(:a, 3, :typo, true),
+  :tare(:a, 4, 22, again: false),
+  :weigh(:a, 4, :low, again: false),
+  :correct(:a, 1, 22, again: false, is_dry_run: false),
+  :correct(:a, 1, 22, again: false, is_dry_run: true),
+  :withdraw(:a, 3, :typo, is_dry_run: false),
+  :withdraw(:a, 3, :typo, is_dry_run: true),
   :list(:a),
   :report(none, none),
 ]
@@ -262,7 +267,7 @@ test "starting a register gives no warning, even after a crash" {
 }
 
 test "with both log files gone, `list` and `weigh` say that the entries are lost" {
-  step = each(Step.list(:a), :weigh(:a, 4, :low, false))
+  step = each(Step.list(:a), :weigh(:a, 4, :low, again: false))
   with_tool(() => {
     _ = record_entries()
     for path in [log_path, "register/entries.1"] { remove_file(path) }

@@ -382,19 +382,26 @@ pub fn random_step(edit rng: random.Rng, model: Model) -> Step {
   day = 1 + rng.below(4)
   match rng.below(29) {
     0 => :add(wagon)
-    1..=3 => :tare(wagon, day, 20 + rng.below(3), rng.below(2) == 0)
-    4..=10 => :weigh(wagon, day, Gross.all[rng.below(5)], rng.below(3) == 0)
-    11..=16 => :correct(wagon, day, 20 + rng.below(3), rng.below(2) == 0, rng.below(4) == 0)
+    1..=3 => :tare(wagon, day, 20 + rng.below(3), again: rng.below(2) == 0)
+    4..=10 => :weigh(wagon, day, Gross.all[rng.below(5)], again: rng.below(3) == 0)
+    11..=16 => :correct(
+      wagon,
+      day,
+      20 + rng.below(3),
+      again: rng.below(2) == 0,
+      is_dry_run: rng.below(4) == 0,
+    )
     17 => :list(wagon)
     18..=22 => {
       // Most old tares have been replaced, so it's the recent ones that change findings.
       reach = if rng.below(2) == 0 { model.log.size } else { min(model.log.size, 4) }
       target = model.log.size + 1 - rng.below(reach + 1)
       owner = if rng.below(8) == 0 { wagon } else { model.log.get(target - 1)?.wagon else wagon }
-      :withdraw(owner, target, ModelReason.all[rng.below(2)], rng.below(4) == 0)
+      :withdraw(owner, target, ModelReason.all[rng.below(2)], is_dry_run: rng.below(4) == 0)
     }
     23..=24 => :permit(wagon, 9 + rng.below(4))
-    25..=26 => :withdraw(wagon, latest_tare(model.log, wagon, day)?.number else 1, :typo, false)
+    25..=26 =>
+      :withdraw(wagon, latest_tare(model.log, wagon, day)?.number else 1, :typo, is_dry_run: false)
     else => :report(
       if rng.below(2) == 0 { none } else { wagon },
       if rng.below(3) == 0 { none } else { rng.below(61) },

@@ -4,7 +4,7 @@ import ./scenes { refused, succeed, with_tool, with_yard }
 
 with scenarios
 
-test "a permitted load is put right twice, as in the ticket" {
+test "a permitted load is put right twice, and the permit can't be repeated or withdrawn" {
   with_tool(() => {
     expect succeed("add W2 6000") == "Recorded entry 1: wagon W2, permitted load 6000 kg\n"
     expect succeed("tare W2 2026-03-01 21000")

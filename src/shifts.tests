@@ -99,7 +99,12 @@ fn Clerk.check_register(edit self) {
 
 fn start_shift() -> Clerk {
   var clerk = Clerk {}
-  for step in [Step.add(:a), :add(:b), :tare(:a, 1, 21, false), :weigh(:a, 2, :low, false)] {
+  for step in [
+    Step.add(:a),
+    :add(:b),
+    :tare(:a, 1, 21, again: false),
+    :weigh(:a, 2, :low, again: false),
+  ] {
     clerk.run(step)
   }
 
@@ -124,7 +129,7 @@ test "a second failure, anywhere in the recovery or the retry, loses and repeats
   second = Fault { kind: each(FaultKind.all), after: each(0..=changes_to_recover), seed: 2 }
   with_tool(() => {
     var clerk = start_shift()
-    step = Step.correct(:a, 2, 20, false, false)
+    step = Step.correct(:a, 2, 20, again: false, is_dry_run: false)
     clerk.run_with(step, first)
     if first.after == changes_to_record { expect clerk.got_answer() }
     clerk.run_with(step, second)
@@ -176,7 +181,7 @@ test "with a full disk after a crash, nothing unsafe is confirmed, or shown with
   crash = Fault { kind: :kill, after: each(0..changes_to_record), seed: 0 }
   with_tool(() => {
     var clerk = start_shift()
-    step = Step.correct(:a, 2, 20, false, false)
+    step = Step.correct(:a, 2, 20, again: false, is_dry_run: false)
     clerk.run_with(step, crash)
     set_disk_fault(:full, optional: true)
 
@@ -209,7 +214,7 @@ test "with a full disk after a crash, nothing unsafe is confirmed, or shown with
 test "a clerk isn't told just to run a weighing with --again a second time" {
   with_tool(() => {
     _ = start_shift()
-    step = Step.weigh(:a, 2, :low, true)
+    step = Step.weigh(:a, 2, :low, again: true)
     outcome = run_with_fault(step, Fault { kind: :failing_disk, after: 5, seed: 0 })
       else panic("it wasn't killed")
     expect outcome.exit_code == 4
@@ -221,14 +226,14 @@ test "a clerk isn't told just to run a weighing with --again a second time" {
 const each_recording: List<Step> = [
   :add(:c),
   :permit(:a, 9),
-  :tare(:a, 3, 22, false),
-  :weigh(:a, 2, :high, false),
-  :weigh(:a, 2, :high, true),
-  :weigh(:a, 2, :low, true),
-  :correct(:a, 2, 20, false, false),
-  :tare(:a, 3, 22, true),
-  :correct(:a, 2, 20, true, false),
-  :withdraw(:a, 4, :typo, false),
+  :tare(:a, 3, 22, again: false),
+  :weigh(:a, 2, :high, again: false),
+  :weigh(:a, 2, :high, again: true),
+  :weigh(:a, 2, :low, again: true),
+  :correct(:a, 2, 20, again: false, is_dry_run: false),
+  :tare(:a, 3, 22, again: true),
+  :correct(:a, 2, 20, again: true, is_dry_run: false),
+  :withdraw(:a, 4, :typo, is_dry_run: false),
 ]
 
 test "a clerk who does as a failed command says ends up with its entry just once" {

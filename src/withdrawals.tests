@@ -91,7 +91,7 @@ test "an entry number or a reason that makes no sense is a mistake in the comman
   })
 }
 
-test "a correction and then a weighing are withdrawn, as in the ticket" {
+test "a correction and then a weighing are withdrawn, and `list` and `report` show both" {
   with_tool(() => {
     expect succeed("add W1 60000") == "Recorded entry 1: wagon W1, permitted load 60000 kg\n"
     expect succeed("tare W1 2026-03-01 20000")
@@ -219,7 +219,7 @@ test "a dry run is refused just as the withdrawal would be" {
   })
 }
 
-test "a withdrawn weighing doesn't come back when its command is run again, as in the ticket" {
+test "a withdrawn weighing doesn't come back when its command is run again, except with --again" {
   with_tool(() => {
     _ = succeed("add W1 60000")
     _ = succeed("tare W1 2026-03-01 20000")
