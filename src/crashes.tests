@@ -131,17 +131,3 @@ test "a full disk confirms nothing, and the register can still be read" {
     expect succeed("correct A 2026-03-05 20200").starts_with("Recorded entry 5:")
   })
 }
-
-test "damage to an earlier entry is reported, and nothing is shown or recorded" {
-  with_tool(() => {
-    for id in ["FIRST", "SECOND", "THIRD"] { _ = succeed("add {id} 60000") }
-    var log = scenarios.read_file_bytes("register/entries.0") else panic("the log is missing")
-    log[log.find_bytes("FIRST") else panic("the entry is missing")] = 'W'
-    scenarios.write_file("register/entries.0", log)
-    outcome = run_command(each("list THIRD", "add FOURTH 1"))
-    expect outcome.exit_code == 3
-      and outcome.stdout == ""
-      and outcome.stderr.contains("restore a backup")
-    expect scenarios.read_file_bytes("register/entries.0") == log
-  })
-}

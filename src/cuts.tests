@@ -1,14 +1,49 @@
-// Logs that are cut short at each of their bytes, in each state that their two files can be in.
-import server/scenarios { power_loss, remove_file, write_file }
+// Logs that have lost their end. The clerk is told what's left, and can go on with just that.
+import server/scenarios { power_loss, remove_file, run_command, write_file }
 import ./log_scenes {
-  Harm, History, contents, copy_log, count_path, entries, entries_lost, entry_ends, harm_file,
-  log_path, log_paths, max_log_size, model_with, record_entries, saved_files, says_damaged,
-  spare_path, whole_lines,
+  History, contents, copy_log, count_path, cut_after, entries, entries_lost, entry_ends, harm_file,
+  log_path, log_paths, max_log_size, model_with, record_entries, saved_files, spare_path,
+  surviving_entries, whole_lines,
 }
 import ./model { Step, all_reads, run_step }
-import ./scenes { with_tool }
+import ./scenes { succeed, with_tool }
 
 with scenarios
+
+test "an overload doesn't vanish unnoticed when the log loses the correction that raised it" {
+  with_tool(() => {
+    record_entries()
+    expect run_step(:report(none, none)).stdout.contains("RAISED")
+    cut_after(3)
+    outcome = run_step(:report(none, none))
+    expect outcome.stdout == "" and outcome.exit_code == 3
+  })
+}
+
+test "a long log that's cut short says how many entries are left, and goes on with them" {
+  with_tool(() => {
+    _ = succeed("add W1 60000")
+    _ = succeed("tare W1 2026-03-01 20000")
+    for gross in 70_001..=70_100 { _ = succeed("weigh W1 2026-03-04 {gross}") }
+    harm_file(log_path, :cut, 3000)
+
+    outcome = run_command("list W1")
+    expect outcome.exit_code == 3 and outcome.stderr.contains("has only 84 of its 102 entries")
+    remove_file(count_path)
+    expect succeed("list W1").ends_with("   84  2026-03-04  70082  20000  50082  ok\n")
+    expect succeed("weigh W1 2026-03-04 70083").starts_with("Recorded entry 85:")
+  })
+}
+
+test "a log that's cut short keeps every entry before the cut, and can be added to" {
+  size = each(0..=max_log_size)
+  with_tool(() => {
+    record_entries()
+    ends = entry_ends(contents(log_path))
+    harm_file(log_path, :cut, size)
+    expect surviving_entries() == ends.count(end => end <= size)
+  })
+}
 
 // The register has exactly its first `count` entries, and takes the next.
 fn expect_to_go_on_with(count: Int) {
@@ -80,40 +115,6 @@ test "a crash while going on loses nothing that was whole before the cut" {
     power_loss()
     expect_to_go_on_with(entry_ends(cut).size)
     expect saved_files().any((_, file) => file.contains(cut[whole_lines(cut).size..]))
-  })
-}
-
-test "a copied log that's altered is refused and left alone, with or without its count" {
-  harm = each(Harm.flipped_bit, :byte_removed, :zeroed_from, :flipped_then_cut)
-  at = each(0..max_log_size)
-  with_tool(() => {
-    record_entries(:copied)
-    log = contents(History.copied.path)
-
-    // A change to the last line of a short file can't be told from a cut.
-    seal = log.find_bytes(" 5 \n") else panic("the copy's last line is missing")
-    if at >= seal { return }
-    harm_file(History.copied.path, harm, at)
-    expect_damaged()
-    remove_file(count_path)
-    expect_damaged()
-  })
-}
-
-fn expect_damaged() {
-  before = saved_files()
-  expect says_damaged(run_step(:add(:b)))
-  expect saved_files() == before
-}
-
-test "a cut log isn't mended if one of its entries breaks the rules" {
-  with_tool(() => {
-    record_entries(:copied)
-    log = contents(History.copied.path)
-    lines = log[64..].split('\n').filter(line => not line.is_empty())
-    write_file(History.copied.path, concat([log[..64], "\n", lines[1], "\n"]))  // It has no wagon.
-    remove_file(count_path)
-    expect_damaged()
   })
 }
 

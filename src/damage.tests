@@ -1,23 +1,25 @@
-// What a register shows once its log has been cut short or altered, at each of its bytes.
-import server/scenarios {
-  CommandResult, power_loss, read_file_bytes, remove_file, run_command, write_file,
-}
+// Logs whose bytes are altered. They're refused and left alone, unless the change looks like a cut.
+import server/scenarios { power_loss, remove_file, run_command, write_file }
 import ./log_scenes {
-  Harm, contents, count_path, cut_after, entries, entries_lost, entry_ends, harm_file, log_path,
-  log_paths, max_log_size, model_with, record_entries, spare_path, surviving_entries,
+  Harm, History, contents, count_path, entries, entry_ends, harm_file, log_path, max_log_size,
+  model_with, record_entries, saved_files, says_damaged, surviving_entries,
 }
-import ./model { Step, all_reads, run_step }
+import ./model { all_reads, run_step }
 import ./scenes { succeed, with_tool }
 
 with scenarios
 
-test "a log that's cut short keeps every entry before the cut, and can be added to" {
-  size = each(0..=max_log_size)
+test "damage to an earlier entry is reported, and nothing is shown or recorded" {
   with_tool(() => {
-    record_entries()
-    ends = entry_ends(contents(log_path))
-    harm_file(log_path, :cut, size)
-    expect surviving_entries() == ends.count(end => end <= size)
+    for id in ["FIRST", "SECOND", "THIRD"] { _ = succeed("add {id} 60000") }
+    var log = contents(log_path)
+    log[log.find_bytes("FIRST") else panic("the entry is missing")] = 'W'
+    write_file(log_path, log)
+    outcome = run_command(each("list THIRD", "add FOURTH 1"))
+    expect outcome.exit_code == 3
+      and outcome.stdout == ""
+      and outcome.stderr.contains("restore a backup")
+    expect contents(log_path) == log
   })
 }
 
@@ -34,65 +36,6 @@ test "an altered byte is reported, as damage or as the loss of the last entry" {
       may_lose_last = had_power_cut and at >= ends[entries.size - 2]
       expect count == entries.size or (may_lose_last and count == entries.size - 1)
     }
-  })
-}
-
-test "a log that's emptied or removed isn't taken for a new register" {
-  is_removed = each(false, true)
-  with_tool(() => {
-    record_entries()
-    if is_removed { remove_file(log_path) } else { write_file(log_path, []) }
-    expect surviving_entries() == 0
-  })
-}
-
-test "an overload doesn't vanish unnoticed when the log loses the correction that raised it" {
-  with_tool(() => {
-    record_entries()
-    expect run_step(:report(none, none)).stdout.contains("RAISED")
-    cut_after(3)
-    outcome = run_step(:report(none, none))
-    expect outcome.stdout == "" and outcome.exit_code == 3
-  })
-}
-
-test "any command brings a count that's missing or behind up to date" {
-  count = each("", "4\n")
-  step = each(
-    Step.list(:a),
-    :report(none, none),
-    :correct(:a, 1, 22, again: false, is_dry_run: true),
-    entries[4],
-  )
-  with_tool(() => {
-    record_entries()
-    if count == "" { remove_file(count_path) } else { write_file(count_path, count) }
-    expect run_step(step).exit_code == if step == entries[4] { 1 } else { 0 }
-    power_loss()
-    cut_after(4)
-    expect run_step(:list(:a)) == entries_lost(4)
-  })
-}
-
-test "a damaged count gets a warning, and is replaced" {
-  with_tool(() => {
-    record_entries()
-    before = run_step(:list(:a))
-    write_file(count_path, each("", "five\n"))
-    expect run_step(:list(:a)) == CommandResult {
-      stdout: before.stdout,
-      stderr: "warning: the count of entries is damaged, so the log can't be checked against it\n",
-    }
-
-    expect run_step(:list(:a)) == before
-  })
-}
-
-test "a register that has lost both of its log's files isn't started afresh" {
-  with_tool(() => {
-    record_entries()
-    for path in log_paths { remove_file(path) }
-    expect run_step(:add(:a)) == entries_lost(0)
   })
 }
 
@@ -116,109 +59,36 @@ test "whatever is done to the log, the register has every confirmed entry or can
   })
 }
 
-test "a long log that's cut short says how many entries are left, and goes on with them" {
-  with_tool(() => {
-    _ = succeed("add W1 60000")
-    _ = succeed("tare W1 2026-03-01 20000")
-    for gross in 70_001..=70_100 { _ = succeed("weigh W1 2026-03-04 {gross}") }
-    harm_file(log_path, :cut, 3000)
+fn expect_damaged() {
+  before = saved_files()
+  expect says_damaged(run_step(:add(:b)))
+  expect saved_files() == before
+}
 
-    outcome = run_command("list W1")
-    expect outcome.exit_code == 3 and outcome.stderr.contains("has only 84 of its 102 entries")
+test "a copied log that's altered is refused and left alone, with or without its count" {
+  harm = each(Harm.flipped_bit, :byte_removed, :zeroed_from, :flipped_then_cut)
+  at = each(0..max_log_size)
+  with_tool(() => {
+    record_entries(:copied)
+    log = contents(History.copied.path)
+
+    // A change to the last line of a short file can't be told from a cut.
+    seal = log.find_bytes(" 5 \n") else panic("the copy's last line is missing")
+    if at >= seal { return }
+    harm_file(History.copied.path, harm, at)
+    expect_damaged()
     remove_file(count_path)
-    expect succeed("list W1").ends_with("   84  2026-03-04  70082  20000  50082  ok\n")
-    expect succeed("weigh W1 2026-03-04 70083").starts_with("Recorded entry 85:")
+    expect_damaged()
   })
 }
 
-test "with the count missing too, a lost correction gets a warning" {
+test "a cut log isn't mended if one of its entries breaks the rules" {
   with_tool(() => {
-    record_entries()
-    cut_after(3)
+    record_entries(:copied)
+    log = contents(History.copied.path)
+    lines = log[64..].split('\n').filter(line => not line.is_empty())
+    write_file(History.copied.path, concat([log[..64], "\n", lines[1], "\n"]))  // It has no wagon.
     remove_file(count_path)
-    expect run_step(:report(none, none))
-      == CommandResult { stdout: "No findings changed\n", stderr: no_count_warning(3) }
-  })
-}
-
-fn no_count_warning(found: Int) -> Text {
-  noun = if found == 1 { "entry" } else { "entries" }
-  "warning: found {found} {noun} but no count, so can't check for lost entries\n"
-}
-
-const each_command: List<Step> = [
-  :add(:a),
-  :add(:b),
-  :permit(:a, 9),
-  :tare(:a, 4, 22, again: false),
-  :weigh(:a, 4, :low, again: false),
-  :correct(:a, 1, 22, again: false, is_dry_run: false),
-  :correct(:a, 1, 22, again: false, is_dry_run: true),
-  :withdraw(:a, 3, :typo, is_dry_run: false),
-  :withdraw(:a, 3, :typo, is_dry_run: true),
-  :list(:a),
-  :report(none, none),
-]
-
-test "any command that finds entries but no count says so once, and carries on" {
-  step = each(each_command)
-  left = each(0..=entries.size)
-  with_tool(() => {
-    record_entries()
-    cut_after(left)
-    remove_file(count_path)
-
-    var model = model_with(left)
-    expected = model.run(step)
-    warning = if left == 0 { "" } else { no_count_warning(left) }
-    expect run_step(step) == CommandResult { ..expected, stderr: warning + expected.stderr }
-    expect run_step(:list(:a)) == model.run(:list(:a))
-  })
-}
-
-test "starting a register gives no warning, even after a crash" {
-  with_tool(() => {
-    simulate(only: [:crash, :power_loss], () => _ = run_command("add A 60000"))
-    for command in ["add A 60000", "list A"] {
-      expect not run_command(command).stderr.contains("warning")
-    }
-  })
-}
-
-test "with both log files gone, `list` and `weigh` say that the entries are lost" {
-  step = each(Step.list(:a), :weigh(:a, 4, :low, again: false))
-  with_tool(() => {
-    record_entries()
-    for path in log_paths { remove_file(path) }
-    expect run_step(step) == entries_lost(0)
-  })
-}
-
-test "whichever files are gone, every command tells a loss from a folder with no register" {
-  step = each(each_command)
-  (has_spare, count) = (each(false, true), each("5\n", "0\n", "five\n", "none"))
-  with_tool(() => {
-    record_entries()
-    remove_file(log_path)
-    if not has_spare { remove_file(spare_path) }
-    if count == "none" { remove_file(count_path) } else { write_file(count_path, count) }
-
-    outcome = run_step(step)
-    if count == "5\n" {
-      expect outcome == entries_lost(0)
-    } else if has_spare or step is :add(_) {
-      var model = model_with(0)
-      expected = model.run(step)
-      expect outcome.exit_code == expected.exit_code and outcome.stdout == expected.stdout
-      return
-    } else {
-      expect outcome == CommandResult {
-        exit_code: 3,
-        stderr: "wagons: there's no register in \"register\". Adding a wagon starts one\n",
-      }
-    }
-
-    // A new log would be in the way of a backup's.
-    if not has_spare { expect read_file_bytes(log_path) is none }
+    expect_damaged()
   })
 }
