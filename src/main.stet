@@ -120,14 +120,16 @@ fn run(folder: Path, command: Command) -> Text {
 
   // It turns an entry away as a repeat just when it should.
   claim before Store.record(open, entry) {
-    may_repeat(command) or open.register.earlier_copy(entry) is none
+    may_repeat(command) or open.register.repeated_entry(entry) is none
   }
 
   claim if fails Repeat(_) {
-    not may_repeat(command) and Register.earlier_copy returned some(_) and Store.record never called
+    not may_repeat(command)
+      and Register.repeated_entry returned some(_)
+      and Store.record never called
   }
 
-  claim before Register.earlier_copy(_, entry) { is_about(entry, command) }
+  claim before Register.repeated_entry(_, entry) { is_about(entry, command) }
 
   // A withdrawn entry's figures are never recorded afresh without --again.
   claim before Store.record(open, entry) {
@@ -222,7 +224,7 @@ fn correct_tare(edit open: Store, reading: Reading, again: Bool, is_dry_run: Boo
       output.correction_recorded(open.register.entry_count, reading)
     }
 
-    result == heading + output.effects((old open.register).preview(reading))
+    result == heading + output.effects((old open.register).preview_correction(reading))
   }
 
   refuse_repeat(open.register, :correction(reading))
@@ -272,7 +274,7 @@ type Repeat { entry: Entry, earlier: EntryNumber }
 
 // This makes it safe to run a command again, when a crash has left it unclear whether it worked.
 fn refuse_repeat(saved: Register, entry: Entry) {
-  if saved.earlier_copy(entry) is some(earlier) { fail Repeat { entry, earlier } }
+  if saved.repeated_entry(entry) is some(earlier) { fail Repeat { entry, earlier } }
 }
 
 type WasWithdrawn { by: EntryNumber }

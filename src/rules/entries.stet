@@ -8,10 +8,10 @@ import unicode
 import ./tares { EntryNumber, Kilograms }
 
 pub type WagonId = Text
-  where is_wagon_id(it),
+  where is_printable_and_trimmed(it),
     "has to be a wagon's number or name, with no control characters and no space at either end"
 
-fn is_wagon_id(text: Str) -> Bool {
+fn is_printable_and_trimmed(text: Str) -> Bool {
   not text.is_empty()
     and text == text.trim()
     and not text.char_list().any(each => each.is_unsafe_to_print())
@@ -20,9 +20,9 @@ fn is_wagon_id(text: Str) -> Bool {
 // A weight from the weighbridge: a wagon's tare if it was empty, or else its gross weight.
 pub data Reading { wagon: WagonId, date: Date, weight: Kilograms }
 
-// It has the rules of a wagon's id, and no space of any kind at either end.
+// `Str.trim` only knows ASCII's spaces, and a reason can't begin or end with any other kind either.
 pub type Reason = Text
-  where is_wagon_id(it) and it == unicode.trim(it),
+  where is_printable_and_trimmed(it) and it == unicode.trim(it),
     "has to say why, with no control characters and no space at either end"
 
 // Takes back `target`, which is an earlier entry about that wagon.
@@ -56,5 +56,8 @@ pub fn Entry.date(self) -> Date? {
 // An entry is read back just as it was saved.
 claim every entry: Entry { bytes.try_decode<Entry>(bytes.encode(entry)) == entry }
 
-expect ["W1", "31 80 6650 123-4", "Å-7"].all(id => is_wagon_id(id))
-expect not ["", " W1", "W1 ", "W\n1", "W\u{9b}1", "W\u{202e}1"].any(id => is_wagon_id(id))
+expect ["W1", "31 80 6650 123-4", "Å-7"].all(id => is_printable_and_trimmed(id))
+
+expect not ["", " W1", "W1 ", "W\n1", "W\u{9b}1", "W\u{202e}1"].any(
+  id => is_printable_and_trimmed(id)
+)

@@ -132,8 +132,8 @@ spec fn is_named(register: Register, withdrawal: Withdrawal, target: Recorded) -
 
 // If the register already says what this entry does, returns the earlier entry that said it. A
 // clerk who saw no confirmation before a crash will enter the same figures again.
-pub fn Register.earlier_copy(self, entry: Entry) -> EntryNumber? {
-  // Nothing new is taken for a repeat, and no repeat is missed. Of several copies, it's the latest.
+pub fn Register.repeated_entry(self, entry: Entry) -> EntryNumber? {
+  // Nothing new is taken for a repeat, and no repeat is missed. Of several, it's the latest.
   claim if result is some(number) { already_says(self, entry, number) }
   claim every number: EntryNumber {
     if already_says(self, entry, number) { result is some(latest) and number <= latest }
@@ -162,10 +162,10 @@ pub fn Register.earlier_withdrawal(self, entry: Entry) -> EntryNumber? {
   }
 
   wagon = try @wagons.get(entry.wagon_id())
-  wagon.withdrawn.filter(each => is_copy_of(entry, each.target)).max_by(each => each.by)?.by
+  wagon.withdrawn.filter(each => has_same_reading(entry, each.target)).max_by(each => each.by)?.by
 }
 
-fn is_copy_of(entry: Entry, recorded: Recorded) -> Bool {
+fn has_same_reading(entry: Entry, recorded: Recorded) -> Bool {
   match entry {
     :wagon(_, _) | :withdrawal(_) | :permit(_, _) => false
     :weighing(reading) =>
@@ -205,7 +205,7 @@ pub fn Register.apply(edit self, entry: Entry) {
   claim if entry is :correction(reading) {
     is_recomputed_from(
       reading.date,
-      (old self).preview(reading),
+      (old self).preview_correction(reading),
       (old @wagons)[reading.wagon],
       @wagons[reading.wagon],
     )
@@ -275,7 +275,7 @@ pub fn Register.apply(edit self, entry: Entry) {
 }
 
 // Returns the weighings that a correction would recompute, if it were the next entry.
-pub fn Register.preview(self, correction: Reading) -> List<Recomputed> fails Refusal {
+pub fn Register.preview_correction(self, correction: Reading) -> List<Recomputed> fails Refusal {
   // A dry run is refused just when the correction would be. `apply` claims that the result is
   // right.
   claim fails == (@refusal(:correction(correction)) is not none)
@@ -386,7 +386,7 @@ pub spec fn Register.has_withdrawn(self, entry: Entry, number: EntryNumber) -> B
 
 // Turning a tare away as a repeat never leaves a load wrong, since adding it would change none.
 pub proof fn repeat_changes_no_load(register: Register, reading: Reading, was: Wagon, now: Wagon) {
-  require register.earlier_copy(:correction(reading)) is not none
+  require register.repeated_entry(:correction(reading)) is not none
   require register.wagons.get(reading.wagon) == was
   require is_tare_added(tare_of(reading, register.next_entry()), was, now)
   claim every i, before in was.weighings { now.weighings[i].net == before.net }

@@ -257,14 +257,18 @@ pub unique type Correction {
 } must finish
 
 pub fn Store.begin_correction(self, reading: Reading) -> Correction {
-  Correction { reading, entry: @register.next_entry(), recomputed: @register.preview(reading) }
+  Correction {
+    reading,
+    entry: @register.next_entry(),
+    recomputed: @register.preview_correction(reading),
+  }
 }
 
 // Returns once the correction is safe on disk. It's one record in the log, however many weighings
 // it recomputes, so a crash can't leave it half done.
 pub fn Store.commit(edit self, take correction: Correction) {
-  proved require @register.preview(correction.reading) returns _
-  proved require correction.recomputed == @register.preview(correction.reading)
+  proved require @register.preview_correction(correction.reading) returns _
+  proved require correction.recomputed == @register.preview_correction(correction.reading)
 
   // It recomputes the weighings just as the clerk was shown.
   claim if succeeds {
