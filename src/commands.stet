@@ -1,0 +1,197 @@
+// What each command does with the register.
+part commands_spec
+
+import rules/entries { Entry, Reading, WagonId, Withdrawal }
+import rules/register { Refusal, Register }
+import rules/tares { EntryNumber, Kilograms }
+import storage/store { Store }
+import ./command_line { Command }
+import ./output
+
+// Carries out a command, and returns what to print.
+pub fn run(folder: Path, command: Command) -> Text {
+  // It records at most the one entry that was asked for, and only succeeds once that's confirmed.
+  claim Store.record.calls.size <= 1
+  claim before Store.record(_, entry) { is_recording(command) and is_about(entry, command) }
+  claim if succeeds and is_recording(command) { Store.record returned _ }
+
+  // It turns an entry away as a repeat just when it should.
+  claim before Store.record(open, entry) {
+    may_repeat(command) or open.register.repeated_entry(entry) is none
+  }
+
+  claim if fails Repeat(_) {
+    not may_repeat(command)
+      and Register.repeated_entry returned some(_)
+      and Store.record never called
+  }
+
+  claim before Register.repeated_entry(_, entry) { is_about(entry, command) }
+
+  // A withdrawn entry's figures are never recorded afresh without --again.
+  claim before Store.record(open, entry) {
+    has_again(command)
+      or every number: EntryNumber { not open.register.has_withdrawn(entry, number) }
+  }
+
+  // No other figures are turned away as withdrawn.
+  claim if fails WasWithdrawn(_) {
+    not has_again(command)
+      and Register.earlier_withdrawal returned some(_)
+      and Store.record never called
+  }
+
+  claim before Register.earlier_withdrawal(_, entry) { is_about(entry, command) }
+
+  match command {
+    :add(id, permitted) => add_wagon(folder, id, permitted)
+    :permit(id, permitted) => record_permit(folder, id, permitted)
+    :tare(wagon, date, weight, options) =>
+      record_tare(folder, Reading { wagon, date, weight }, options.again)
+    :weigh(wagon, date, weight, options) =>
+      record_weighing(folder, Reading { wagon, date, weight }, options.again)
+    :correct(wagon, date, weight, options) => store.change(
+      folder,
+      (edit open) => correct_tare(
+        edit open,
+        Reading { wagon, date, weight },
+        options.again,
+        options.dry_run,
+      ),
+    )
+    :withdraw(wagon, target, reason, options) => store.change(
+      folder,
+      (edit open) => withdraw(edit open, Withdrawal { wagon, target, reason }, options.dry_run),
+    )
+    :list(id) => list_weighings(folder, id)
+    :report(id, options) => report_findings(folder, id, options.after)
+  }
+}
+
+fn add_wagon(folder: Path, id: WagonId, permitted: Kilograms) -> Text {
+  store.create(folder)
+  store.change(folder, (edit open) => {
+    open.add_wagon(id, permitted)
+    output.wagon_added(open.register.entry_count, id, permitted)
+  })
+}
+
+fn record_permit(folder: Path, id: WagonId, permitted: Kilograms) -> Text {
+  store.change(folder, (edit open) => {
+    was = open.register.wagons.get(id)?.permitted else fail Refusal.unknown_wagon
+    open.record_permit(id, permitted)
+    output.permit_recorded(open.register.entry_count, id, was, permitted)
+  })
+}
+
+fn record_tare(folder: Path, reading: Reading, again: Bool) -> Text {
+  store.change(folder, (edit open) => {
+    refuse_repeat(open.register, :tare(reading))
+    if not again { refuse_withdrawn(open.register, :tare(reading)) }
+    open.record_tare(reading)
+    output.tare_recorded(open.register.entry_count, reading)
+  })
+}
+
+fn record_weighing(folder: Path, reading: Reading, again: Bool) -> Text {
+  store.change(folder, (edit open) => {
+    if not again {
+      refuse_repeat(open.register, :weighing(reading))
+      refuse_withdrawn(open.register, :weighing(reading))
+    }
+
+    open.record_weighing(reading)
+    wagon = open.register.wagons.get(reading.wagon) else panic("an unknown wagon is refused")
+    output.weighing_recorded(open.register.entry_count, reading.wagon, wagon)
+  })
+}
+
+fn correct_tare(edit open: Store, reading: Reading, again: Bool, is_dry_run: Bool) -> Text {
+  claim if is_dry_run {
+    Store.commit never called and identical(open.register, old open.register)
+  }
+
+  claim if succeeds and not is_dry_run { Store.commit returned _ }
+
+  // A dry run shows the same effects as the real thing, which are those of the register's preview.
+  claim if succeeds {
+    heading = if is_dry_run {
+      output.correction_cancelled(reading)
+    } else {
+      output.correction_recorded(open.register.entry_count, reading)
+    }
+
+    result == heading + output.effects((old open.register).preview_correction(reading))
+  }
+
+  refuse_repeat(open.register, :correction(reading))
+  if not again { refuse_withdrawn(open.register, :correction(reading)) }
+  correction = open.begin_correction(reading)
+  effects = output.effects(correction.recomputed)
+  if is_dry_run {
+    correction.cancel()
+    return output.correction_cancelled(reading) + effects
+  }
+
+  open.commit(take correction)
+  output.correction_recorded(open.register.entry_count, reading) + effects
+}
+
+fn withdraw(edit open: Store, withdrawal: Withdrawal, is_dry_run: Bool) -> Text {
+  claim if is_dry_run {
+    Store.record never called and identical(open.register, old open.register)
+  }
+
+  // A dry run shows the same effects as the real thing, which are those of the register's preview.
+  claim if succeeds {
+    preview = (old open.register).preview_withdrawal(withdrawal)
+    result
+      == if is_dry_run {
+        output.withdrawal_cancelled(withdrawal.wagon, preview)
+      } else {
+        output.withdrawal_recorded(open.register.entry_count, withdrawal.wagon, preview)
+      }
+  }
+
+  // It's refused just when the real thing would be.
+  claim if is_dry_run {
+    fails == ((old open.register).refusal(:withdrawal(withdrawal)) is not none)
+  }
+
+  preview = open.register.preview_withdrawal(withdrawal)
+  if is_dry_run {
+    return output.withdrawal_cancelled(withdrawal.wagon, preview)
+  }
+
+  open.record_withdrawal(withdrawal)
+  output.withdrawal_recorded(open.register.entry_count, withdrawal.wagon, preview)
+}
+
+pub data Repeat { entry: Entry, earlier: EntryNumber }
+
+// This makes it safe to run a command again, when a crash has left it unclear whether it worked.
+fn refuse_repeat(saved: Register, entry: Entry) {
+  if saved.repeated_entry(entry) is some(earlier) { fail Repeat { entry, earlier } }
+}
+
+pub data WasWithdrawn { by: EntryNumber }
+
+// This keeps a mistake from coming back when a shift's commands are run again.
+fn refuse_withdrawn(saved: Register, entry: Entry) {
+  if saved.earlier_withdrawal(entry) is some(by) { fail WasWithdrawn { by } }
+}
+
+fn list_weighings(folder: Path, id: WagonId) -> Text {
+  saved = store.read(folder)
+  output.listing(id, saved.wagons.get(id) else fail Refusal.unknown_wagon)
+}
+
+fn report_findings(folder: Path, only: WagonId?, after: EntryNumber) -> Text {
+  saved = store.read(folder)
+  if only is some(id) and not saved.wagons.has(id) { fail Refusal.unknown_wagon }
+  output.report(
+    saved.changed_findings.filter(
+      line => line.cause.entry() > after and (only is none or line.wagon == only)
+    )
+  )
+}
