@@ -20,7 +20,7 @@ pub fn run(folder: Path, command: Command) -> Text {
     may_repeat(command) or open.register.repeated_entry(entry) is none
   }
 
-  claim if fails Repeat(_) {
+  claim if fails Refusal.already_recorded(_) {
     not may_repeat(command)
       and Register.repeated_entry returned some(_)
       and Store.record never called
@@ -35,7 +35,7 @@ pub fn run(folder: Path, command: Command) -> Text {
   }
 
   // No other figures are turned away as withdrawn.
-  claim if fails WasWithdrawn(_) {
+  claim if fails Refusal.figures_withdrawn(_) {
     not has_again(command)
       and Register.earlier_withdrawal returned some(_)
       and Store.record never called
@@ -86,8 +86,7 @@ fn record_permit(folder: Path, id: WagonId, permitted: Kilograms) -> Text {
 
 fn record_tare(folder: Path, reading: Reading, again: Bool) -> Text {
   store.change(folder, (edit open) => {
-    refuse_repeat(open.register, :tare(reading))
-    if not again { refuse_withdrawn(open.register, :tare(reading)) }
+    refuse_rerun(open.register, :tare(reading), again)
     open.record_tare(reading)
     output.tare_recorded(open.register.entry_count, reading)
   })
@@ -95,11 +94,7 @@ fn record_tare(folder: Path, reading: Reading, again: Bool) -> Text {
 
 fn record_weighing(folder: Path, reading: Reading, again: Bool) -> Text {
   store.change(folder, (edit open) => {
-    if not again {
-      refuse_repeat(open.register, :weighing(reading))
-      refuse_withdrawn(open.register, :weighing(reading))
-    }
-
+    refuse_rerun(open.register, :weighing(reading), again)
     open.record_weighing(reading)
     wagon = open.register.wagons.get(reading.wagon) else panic("an unknown wagon is refused")
     output.weighing_recorded(open.register.entry_count, reading.wagon, wagon)
@@ -124,8 +119,7 @@ fn correct_tare(edit open: Store, reading: Reading, again: Bool, is_dry_run: Boo
     result == heading + output.effects((old open.register).preview_correction(reading))
   }
 
-  refuse_repeat(open.register, :correction(reading))
-  if not again { refuse_withdrawn(open.register, :correction(reading)) }
+  refuse_rerun(open.register, :correction(reading), again)
   correction = open.begin_correction(reading)
   effects = output.effects(correction.recomputed)
   if is_dry_run {
@@ -167,18 +161,18 @@ fn withdraw(edit open: Store, withdrawal: Withdrawal, is_dry_run: Bool) -> Text 
   output.withdrawal_recorded(open.register.entry_count, withdrawal.wagon, preview)
 }
 
-pub data Repeat { entry: Entry, earlier: EntryNumber }
+// Refuses figures that the register has seen. That makes it safe to run a command again when a
+// crash has left it unclear whether it worked, and keeps a withdrawn mistake from coming back.
+fn refuse_rerun(saved: Register, entry: Entry, again: Bool) {
+  // A wagon can really be weighed twice with one result, but the same tare again changes nothing.
+  is_repeat_allowed = again and entry is :weighing(_)
+  if not is_repeat_allowed and saved.repeated_entry(entry) is some(earlier) {
+    fail Refusal.already_recorded(earlier)
+  }
 
-// This makes it safe to run a command again, when a crash has left it unclear whether it worked.
-fn refuse_repeat(saved: Register, entry: Entry) {
-  if saved.repeated_entry(entry) is some(earlier) { fail Repeat { entry, earlier } }
-}
-
-pub data WasWithdrawn { by: EntryNumber }
-
-// This keeps a mistake from coming back when a shift's commands are run again.
-fn refuse_withdrawn(saved: Register, entry: Entry) {
-  if saved.earlier_withdrawal(entry) is some(by) { fail WasWithdrawn { by } }
+  if not again and saved.earlier_withdrawal(entry) is some(by) {
+    fail Refusal.figures_withdrawn(by)
+  }
 }
 
 fn list_weighings(folder: Path, id: WagonId) -> Text {

@@ -6,7 +6,7 @@ import io
 import rules/register { Refusal }
 import storage/store { StoreError }
 import ./command_line { Options }
-import ./commands { Repeat, WasWithdrawn }
+import ./commands
 import ./errors
 
 fn main() -> u8 {
@@ -14,16 +14,12 @@ fn main() -> u8 {
   folder: Path = if options.register is some(named) { named.path() } else { "register" }
   text = commands.run(folder, options.command) catch e {
     return match e {
-      Refusal(refusal) => errors.stop(:refused, errors.explain(refusal))
-      Repeat(repeat) => errors.stop(:refused, errors.explain_repeat(repeat))
-      WasWithdrawn(withdrawn) => errors.stop(:refused, errors.explain_withdrawn(withdrawn))
+      Refusal(refusal) => errors.report_refusal(refusal, options.command)
       StoreError(problem) => errors.report_store_error(problem, options)
     }
   }
 
-  io.with_stdout(add => add(text)) catch e {
-    return errors.stop(:output_lost, "the command was carried out, but its output was lost: {e}")
-  }
+  io.with_stdout(add => add(text)) catch e { return errors.report_lost_output(e) }
 
   0
 }

@@ -55,6 +55,8 @@ pub type Refusal =
   | already_withdrawn(by: EntryNumber)
   | tare_is_needed(weighing: EntryNumber)
   | already_permitted
+  | already_recorded(earlier: EntryNumber)  // These two are only for an entry that isn't saved yet.
+  | figures_withdrawn(by: EntryNumber)
 
 pub fn Register.new() -> Register {
   claim result.wagons.is_empty() and result.entry_count == 0 and result.changed_findings.is_empty()
