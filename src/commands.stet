@@ -6,7 +6,7 @@ import rules/register { Refusal, Register }
 import rules/tares { EntryNumber, Kilograms }
 import storage/store { Store }
 import ./command_line { Command }
-import ./output
+import ./output { Outcome }
 
 // Carries out a command, and returns what to print.
 pub fn run(folder: Path, command: Command) -> Text {
@@ -50,19 +50,10 @@ pub fn run(folder: Path, command: Command) -> Text {
       record_tare(folder, Reading { wagon, date, weight }, options.again)
     :weigh(wagon, date, weight, options) =>
       record_weighing(folder, Reading { wagon, date, weight }, options.again)
-    :correct(wagon, date, weight, options) => store.change(
-      folder,
-      (edit open) => correct_tare(
-        edit open,
-        Reading { wagon, date, weight },
-        options.again,
-        options.dry_run,
-      ),
-    )
-    :withdraw(wagon, target, reason, options) => store.change(
-      folder,
-      (edit open) => withdraw(edit open, Withdrawal { wagon, target, reason }, options.dry_run),
-    )
+    :correct(wagon, date, weight, options) =>
+      correct_tare(folder, Reading { wagon, date, weight }, options.again, options.dry_run)
+    :withdraw(wagon, target, reason, options) =>
+      withdraw(folder, Withdrawal { wagon, target, reason }, options.dry_run)
     :list(id) => list_weighings(folder, id)
     :report(id, options) => report_findings(folder, id, options.after)
   }
@@ -101,64 +92,60 @@ fn record_weighing(folder: Path, reading: Reading, again: Bool) -> Text {
   })
 }
 
-fn correct_tare(edit open: Store, reading: Reading, again: Bool, is_dry_run: Bool) -> Text {
-  claim if is_dry_run {
-    Store.commit never called and identical(open.register, old open.register)
-  }
-
-  claim if succeeds and not is_dry_run { Store.commit returned _ }
-
-  // A dry run shows the same effects as the real thing, which are those of the register's preview.
-  claim if succeeds {
-    heading = if is_dry_run {
-      output.correction_cancelled(reading)
-    } else {
-      output.correction_recorded(open.register.entry_count, reading)
+fn correct_tare(folder: Path, reading: Reading, again: Bool, is_dry_run: Bool) -> Text {
+  store.change(folder, (edit open) => {
+    claim if is_dry_run {
+      Store.commit never called and identical(open.register, old open.register)
     }
 
-    result == heading + output.effects((old open.register).preview_correction(reading))
-  }
+    claim if succeeds and not is_dry_run { Store.commit returned _ }
 
-  refuse_rerun(open.register, :correction(reading), again)
-  correction = open.begin_correction(reading)
-  effects = output.effects(correction.recomputed)
-  if is_dry_run {
-    correction.cancel()
-    return output.correction_cancelled(reading) + effects
-  }
+    // A dry run shows the same effects as the real thing, which are those of the preview.
+    claim if succeeds {
+      outcome: Outcome = if is_dry_run { :dry_run } else { :recorded(open.register.entry_count) }
+      preview = (old open.register).preview_correction(reading)
+      result == output.correction_heading(outcome, reading) + output.effects(preview)
+    }
 
-  open.commit(take correction)
-  output.correction_recorded(open.register.entry_count, reading) + effects
+    refuse_rerun(open.register, :correction(reading), again)
+    correction = open.begin_correction(reading)
+    effects = output.effects(correction.recomputed)
+    if is_dry_run {
+      correction.cancel()
+      return output.correction_heading(:dry_run, reading) + effects
+    }
+
+    open.commit(take correction)
+    output.correction_heading(:recorded(open.register.entry_count), reading) + effects
+  })
 }
 
-fn withdraw(edit open: Store, withdrawal: Withdrawal, is_dry_run: Bool) -> Text {
-  claim if is_dry_run {
-    Store.record never called and identical(open.register, old open.register)
-  }
+fn withdraw(folder: Path, withdrawal: Withdrawal, is_dry_run: Bool) -> Text {
+  store.change(folder, (edit open) => {
+    claim if is_dry_run {
+      Store.record never called and identical(open.register, old open.register)
+    }
 
-  // A dry run shows the same effects as the real thing, which are those of the register's preview.
-  claim if succeeds {
-    preview = (old open.register).preview_withdrawal(withdrawal)
-    result
-      == if is_dry_run {
-        output.withdrawal_cancelled(withdrawal.wagon, preview)
-      } else {
-        output.withdrawal_recorded(open.register.entry_count, withdrawal.wagon, preview)
-      }
-  }
+    // A dry run shows the same effects as the real thing, which are those of the preview.
+    claim if succeeds {
+      outcome: Outcome = if is_dry_run { :dry_run } else { :recorded(open.register.entry_count) }
+      preview = (old open.register).preview_withdrawal(withdrawal)
+      result == output.withdrawal(outcome, withdrawal.wagon, preview)
+    }
 
-  // It's refused just when the real thing would be.
-  claim if is_dry_run {
-    fails == ((old open.register).refusal(:withdrawal(withdrawal)) is not none)
-  }
+    // It's refused just when the real thing would be.
+    claim if is_dry_run {
+      fails == ((old open.register).refusal(:withdrawal(withdrawal)) is not none)
+    }
 
-  preview = open.register.preview_withdrawal(withdrawal)
-  if is_dry_run {
-    return output.withdrawal_cancelled(withdrawal.wagon, preview)
-  }
+    preview = open.register.preview_withdrawal(withdrawal)
+    if is_dry_run {
+      return output.withdrawal(:dry_run, withdrawal.wagon, preview)
+    }
 
-  open.record_withdrawal(withdrawal)
-  output.withdrawal_recorded(open.register.entry_count, withdrawal.wagon, preview)
+    open.record_withdrawal(withdrawal)
+    output.withdrawal(:recorded(open.register.entry_count), withdrawal.wagon, preview)
+  })
 }
 
 // Refuses figures that the register has seen. That makes it safe to run a command again when a

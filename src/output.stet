@@ -5,49 +5,52 @@ import rules/register { ChangedFinding, WithdrawalPreview }
 import rules/tares { EntryNumber, Kilograms }
 import rules/wagon { Recomputed, Wagon, Weighing, Withdrawn }
 
+pub type Outcome = recorded(EntryNumber) | dry_run
+
+fn confirmation(outcome: Outcome, id: WagonId, details: Str) -> Text {
+  opening: Text = match outcome {
+    :recorded(entry) => "Recorded entry {entry}"
+    :dry_run => "Dry run, nothing recorded"
+  }
+
+  "{opening}: wagon {id}{details}\n"
+}
+
 pub fn wagon_added(entry: EntryNumber, id: WagonId, permitted: Kilograms) -> Text {
-  "Recorded entry {entry}: wagon {id}, permitted load {permitted} kg\n"
+  confirmation(:recorded(entry), id, ", permitted load {permitted} kg")
 }
 
 pub fn permit_recorded(entry: EntryNumber, id: WagonId, was: Kilograms, now: Kilograms) -> Text {
-  "Recorded entry {entry}: wagon {id}, permitted load corrected from {was} kg to {now} kg\n"
+  confirmation(:recorded(entry), id, ", permitted load corrected from {was} kg to {now} kg")
 }
 
 pub fn tare_recorded(entry: EntryNumber, tare: Reading) -> Text {
-  "Recorded entry {entry}: wagon {tare.wagon}, tare {tare.weight} kg from {tare.date}\n"
+  confirmation(:recorded(entry), tare.wagon, ", tare {tare.weight} kg from {tare.date}")
 }
 
 pub fn weighing_recorded(entry: EntryNumber, id: WagonId, wagon: Wagon) -> Text {
   weighing = wagon.weighings.last_where(each => each.entry == entry and not each.is_withdrawn)
     else panic("the weighing has just been recorded")
-  "Recorded entry {weighing.entry}: wagon {id} on {weighing.date}, gross {weighing.gross} kg, "
-    + "tare {weighing.tare.weight} kg, net {weighing.net} kg, {finding(weighing, wagon.permitted)}\n"
+  details = " on {weighing.date}, gross {weighing.gross} kg, tare {weighing.tare.weight} kg, "
+    + "net {weighing.net} kg, {finding(weighing, wagon.permitted)}"
+  confirmation(:recorded(entry), id, details)
 }
 
-pub fn correction_recorded(entry: EntryNumber, tare: Reading) -> Text {
-  "Recorded entry {entry}: wagon {tare.wagon}, tare corrected to {tare.weight} kg from {tare.date}\n"
+pub fn correction_heading(outcome: Outcome, tare: Reading) -> Text {
+  confirmation(outcome, tare.wagon, ", tare corrected to {tare.weight} kg from {tare.date}")
 }
 
-pub fn correction_cancelled(tare: Reading) -> Text {
-  "Dry run, nothing recorded: wagon {tare.wagon}, tare corrected to {tare.weight} kg from {tare.date}\n"
-}
-
-pub fn withdrawal_recorded(entry: EntryNumber, id: WagonId, preview: WithdrawalPreview) -> Text {
-  "Recorded entry {entry}: wagon {id}, {withdrawal_effects(preview)}"
-}
-
-pub fn withdrawal_cancelled(id: WagonId, preview: WithdrawalPreview) -> Text {
-  "Dry run, nothing recorded: wagon {id}, {withdrawal_effects(preview)}"
-}
-
-fn withdrawal_effects(preview: WithdrawalPreview) -> Text {
+pub fn withdrawal(outcome: Outcome, id: WagonId, preview: WithdrawalPreview) -> Text {
   match preview {
     :weighing(weighing) => {
       cleared = if weighing.is_overloaded { ", overload cleared" } else { "" }
-      "entry {weighing.entry} withdrawn, gross {weighing.gross} kg on {weighing.date}{cleared}\n"
+      figures = "gross {weighing.gross} kg on {weighing.date}"
+      confirmation(outcome, id, ", entry {weighing.entry} withdrawn, {figures}{cleared}")
     }
-    :tare(tare, recomputed) =>
-      "entry {tare.entry} withdrawn, tare {tare.weight} kg from {tare.date}\n" + effects(recomputed)
+    :tare(tare, recomputed) => {
+      figures = "tare {tare.weight} kg from {tare.date}"
+      confirmation(outcome, id, ", entry {tare.entry} withdrawn, {figures}") + effects(recomputed)
+    }
   }
 }
 
