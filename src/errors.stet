@@ -2,7 +2,8 @@
 import io
 import system
 import rules/register { Refusal }
-import storage/store { StoreError }
+import storage/count
+import storage/store_error { StoreError }
 import ./command_line { Command, Options }
 
 table Exit        | code: u8 {
@@ -55,7 +56,7 @@ pub fn report_store_error(problem: StoreError, options: Options) -> u8 {
     :entries_lost(left, confirmed) => stop(
       :storage_failed,
       "the register in \"{folder}\" has only {left} of its {confirmed} entries. Restore a backup, "
-        + "or remove its file \"{store.count_name}\" to go on without the rest",
+        + "or remove its file \"{count.file_name}\" to go on without the rest",
     )
     :cannot_open(cause) => stop(:storage_failed, "the register can't be opened: {cause}")
     :not_saved(cause) => stop(:storage_failed, "nothing was recorded: {cause}")

@@ -4,7 +4,7 @@ must only panic explicitly
 import cli
 import io
 import rules/register { Refusal }
-import storage/store { StoreError }
+import storage/store_error { StoreError }
 import ./command_line { Options }
 import ./commands
 import ./errors

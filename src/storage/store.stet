@@ -2,10 +2,6 @@
 //
 // The log has no checkpoints. The register holds every entry that was ever recorded, so a snapshot
 // would be no smaller than the log.
-//
-// A log that has lost its end looks just like a shorter one, so a second file counts the entries.
-// That count is saved only once they're safe in the log. A crash can leave it too low, and the next
-// run puts that right, but it's too high only if entries were lost.
 pub module
 
 import bytes
@@ -15,7 +11,9 @@ import rules/register { Register }
 import rules/tares { EntryNumber, Kilograms }
 import rules/wagon { Recomputed, is_recomputed_from }
 import server/wal
+import ./count { Count }
 import ./cuts
+import ./store_error { StoreError }
 
 // Only these functions write to the log or apply an entry, so their claims cover every entry.
 claim never uses wal.BlockingLog.append except [Store.record]
@@ -23,30 +21,17 @@ claim never uses Register.apply except [Store.record, replay]
 
 const log_name = "entries"
 const log_files: List<Text> = ["{log_name}.0", "{log_name}.1"]
-pub const count_name = "confirmed"
-
-// The cases that hold a text have the cause, in words for the user.
-pub type StoreError =
-  | no_register
-  | damaged
-  | entries_lost(left: Int, confirmed: Int)
-  | cannot_open(Text)
-  | not_saved(Text)
-  | maybe_saved(Text)  // The entry couldn't be saved or taken back, so the next run may find it.
-
-// What the count's file says. There's none in a new register, or if it was removed so as to go on
-// without lost entries.
-type Count = missing | damaged | counted(Int)
 
 // An open register. No other run can use its folder meanwhile.
 pub unique type Store { pub readonly register: Register, log: wal.BlockingLog, saved_count: Count }
 
-// Makes an empty register in the folder, unless it has one.
+// Makes an empty register in the folder, unless it has one or has lost one.
 pub fn create(folder: Path) {
-  if has_register(folder) { return }
-  io.make_folders(folder) catch e { fail StoreError.cannot_open("{e}") }
-  _lock = wait_for_turn(folder)
-  _ = open(folder)
+  check_for_register(folder) catch :no_register {
+    io.make_folders(folder) catch e { fail StoreError.cannot_open("{e}") }
+    _lock = wait_for_turn(folder)
+    _ = open(folder)
+  }
 }
 
 // Returns the register as it is now, and leaves it free for other runs.
@@ -54,7 +39,7 @@ pub fn read(folder: Path) -> Register {
   // Counting an entry that a power cut could still take would lock the yard out of its register.
   claim before Store.save_count(_, _) { wal.BlockingLog.is_ok returned true }
 
-  if not has_register(folder) { fail StoreError.no_register }
+  check_for_register(folder)
   _lock = wait_for_turn(folder)
 
   // `wal.read` wouldn't do, since it can show an entry that a killed run wrote and never synced.
@@ -73,7 +58,7 @@ pub fn read(folder: Path) -> Register {
 pub fn change<R, E>(folder: Path, work: fn(edit Store) -> R fails E) -> R {
   claim before Store.save_count(_, _) { wal.BlockingLog.repair returned true }
 
-  if not has_register(folder) { fail StoreError.no_register }
+  check_for_register(folder)
   _lock = wait_for_turn(folder)
   var store = open(folder)
 
@@ -88,16 +73,16 @@ pub fn change<R, E>(folder: Path, work: fn(edit Store) -> R fails E) -> R {
   outcome
 }
 
-// Opening a log would create it, which a mistyped folder mustn't do. Fails if there's no log, but
-// the count shows that there was one.
-fn has_register(folder: Path) -> Bool {
-  if has_log(folder) { return true }
-  saved_count = read_count(folder)
+// Opening a log would create it, which a mistyped folder mustn't do. So this fails if there's no
+// log: as a loss if the count shows that there was one, and otherwise as no register.
+fn check_for_register(folder: Path) {
+  if has_log(folder) { return }
+  saved_count = count.read(folder)
 
   // Another run may have started the register, and counted its entry, since the first look.
-  if has_log(folder) { return true }
-  check_count(0, saved_count)
-  false
+  if has_log(folder) { return }
+  saved_count.check_for_loss(found: 0)
+  fail StoreError.no_register
 }
 
 fn has_log(folder: Path) -> Bool {
@@ -112,11 +97,11 @@ fn wait_for_turn(folder: Path) -> io.Lock {
 fn open(folder: Path) -> Store {
   // A register never opens with fewer entries than were counted.
   claim if succeeds {
-    read_count returned result.saved_count
-      and if result.saved_count is :counted(count) { result.register.entry_count >= count }
+    count.read returned result.saved_count
+      and if result.saved_count is :counted(confirmed) { result.register.entry_count >= confirmed }
   }
 
-  saved_count = read_count(folder)
+  saved_count = count.read(folder)
   if saved_count is :damaged {
     Log.line("warning: the count of entries is damaged, so the log can't be checked against it")
   }
@@ -139,7 +124,7 @@ fn open_whole_log(folder: Path, saved_count: Count) -> Store? {
     return none
   }
 
-  check_count(register.entry_count, saved_count)
+  saved_count.check_for_loss(register.entry_count)
   if saved_count is :missing and register.entry_count > 0 {
     noun = if register.entry_count == 1 { "entry" } else { "entries" }
     Log.line(
@@ -150,17 +135,13 @@ fn open_whole_log(folder: Path, saved_count: Count) -> Store? {
   Store { register, log, saved_count }
 }
 
-fn check_count(found: Int, saved_count: Count) {
-  if saved_count is :counted(count) and found < count { fail StoreError.entries_lost(found, count) }
-}
-
 // Rewrites a log that's cut short so that it opens, unless the count asks for more than it has.
 // That takes one save, which a crash can't leave half done.
 fn mend_cut_log(folder: Path, saved_count: Count) {
   {
     files = log_files.map(name => io.read("{folder}/{name}"))
     cut = cuts.find(files) else fail StoreError.damaged
-    check_count(cut.whole_entries, saved_count)
+    saved_count.check_for_loss(cut.whole_entries)
 
     for at, name in log_files { keep(folder, name, files[at]) }
     Log.line("warning: the log was cut short. Its whole entries are used, and its old files kept")
@@ -179,7 +160,7 @@ fn keep_partial_entry(folder: Path, name: Str, saved_count: Count) {
     ending = file.read_exact(max(size - cuts.ending_size, 0), min(size, cuts.ending_size))
     if ending is some(last) and not cuts.may_end_mid_line(last) { return }
     partial = cuts.partial_line(file.read_all()) else return
-    if saved_count is :counted(count) and count <= partial.entries_before { return }
+    if saved_count is :counted(confirmed) and confirmed <= partial.entries_before { return }
     keep(folder, name, partial.bytes)
   } catch e {
     if e.reason is not :missing { fail StoreError.cannot_open("{e}") }
@@ -196,26 +177,7 @@ fn keep(folder: Path, name: Str, contents: [u8]) {
   }
 }
 
-fn read_count(folder: Path) -> Count {
-  saved = io.read("{folder}/{count_name}") catch e {
-    if e.reason is :missing | :not_folder { return :missing }
-    fail StoreError.cannot_open("{e}")
-  }
-
-  :counted(saved.trim().to_int() else return :damaged)
-}
-
-// Call this only while every entry is safe in the log. They stay so if it fails, so it just warns.
-fn Store.save_count(edit self, folder: Path) {
-  count = @register.entry_count
-  if @saved_count == :counted(count) { return }
-  io.save("{folder}/{count_name}", "{count}\n") catch e {
-    Log.line("warning: the count of entries can't be saved, so losing the last may go unseen: {e}")
-    return
-  }
-
-  @saved_count = :counted(count)
-}
+fn Store.save_count(edit self, folder: Path) { @saved_count.save(folder, @register.entry_count) }
 
 fn replay(edit register: Register, record: [u8]) -> Bool {
   // Whatever `Store.record` saved is accepted again, so no entry can stop the register opening.
