@@ -1,34 +1,89 @@
-// Tells a log that's cut short from one that's altered, and works out how to mend it.
+// Goes on from a log that's cut short, and tells that from one that's altered.
 //
-// Now and then server/wal copies the log to its other file. It recovers from a cut that falls after
-// the copy, but takes any earlier one for damage, and has no call to salvage the rest. So this
-// module has to know how those files are laid out. Each line is "\nCHECKSUM BODY\n", and the bodies
-// of a copy are:
-//
-//     #GENERATION END   the header, with where the copy ends. The higher generation is in use.
-//     0 RECORD          one for each entry. An entry that's added later has a position, and not 0.
-//     COUNT             the seal, which ends the copy. There's a space after the count.
-//
-// A log that was never copied has the header "1 ". The file that isn't in use begins with dashes.
-// Zeros may follow the last line, as room for more.
-import crc
+// A log's file has a header, then any entries that were copied from its other file, and then those
+// that were added since (see log_files.stet). What a cut needs depends on where it falls:
+// - Among the added entries, server/wal recovers by itself, but drops one that's cut in two. So
+//   `keep_partial_entry` saves that piece first.
+// - In the header or the copy, server/wal refuses the log. So `mend_cut_copy` rewrites the copy
+//   with the entries that are whole.
+import io
+import ./count { Count }
+import ./log_files
+import ./store_error { StoreError }
 
-const header_size = 64
-const first_copy_generation = 2
+// `open_log` returns none if server/wal refuses the log.
+pub fn open_despite_cut<T>(
+  folder: Path,
+  saved_count: Count,
+  open_log: fn() -> T? fails StoreError,
+) -> T {
+  for name in log_files.names { keep_partial_entry(folder, name, saved_count) }
+  if open_log() is some(opened) { return opened }
+  mend_cut_copy(folder, saved_count)
+  open_log() else fail StoreError.damaged
+}
 
-pub data Cut {
+// server/wal keeps what it drops too, but not so that it's sure to outlast the next crash.
+fn keep_partial_entry(folder: Path, name: Str, saved_count: Count) {
+  {
+    file = io.open("{folder}/{name}")
+    size = file.size()
+    ending = file.read_exact(max(size - log_files.ending_size, 0), min(size, log_files.ending_size))
+    if ending is some(last) and not log_files.may_end_mid_line(last) { return }
+    partial = find_partial_entry(file.read_all()) else return
+
+    // One that comes after all that were counted is just a crash's leftover.
+    if saved_count is :counted(confirmed) and confirmed <= partial.entries_before { return }
+    keep(folder, name, partial.bytes)
+  } catch e {
+    if e.reason is not :missing { fail StoreError.cannot_open("{e}") }
+  }
+}
+
+type PartialEntry { bytes: List<u8>, entries_before: Int }
+
+// Returns what server/wal would drop from a file that's cut after its copy.
+fn find_partial_entry(file: [u8]) -> PartialEntry? {
+  log = try log_files.parse(file)
+  start = try file.find_last('\n')
+  if start < log.copy_end or not log.is_unaltered { return none }
+  if not log_files.may_end_mid_line(file[start + 1..]) { return none }
+  PartialEntry { bytes: file[start..], entries_before: log.records.size }
+}
+
+// Rewrites the log so that it opens, unless the count asks for more than it has. That takes one
+// save, which a crash can't leave half done.
+fn mend_cut_copy(folder: Path, saved_count: Count) {
+  {
+    files = log_files.names.map(name => io.read("{folder}/{name}"))
+    cut = find_cut_copy(files) else fail StoreError.damaged
+    saved_count.check_for_loss(cut.records.size)
+
+    for at, name in log_files.names { keep(folder, name, files[at]) }
+    Log.line("warning: the log was cut short. Its whole entries are used, and its old files kept")
+    io.save("{folder}/{log_files.names[cut.file]}", log_files.copy_of(cut.generation, cut.records))
+  } catch io.Error(e) {
+    fail StoreError.cannot_open("{e}")
+  }
+}
+
+type CutCopy {
   file: Int,  // which of the files was cut
-  whole_entries: Int,
-  mended: List<u8>,  // what that file has to hold, for the log to open with just those entries
+  generation: Int,
+  records: List<[u8]>,  // the entries that are still whole
 }
 
 // Takes the contents of a log's files, which server/wal has refused. Returns none if a cut doesn't
 // account for that.
-pub fn find(files: [List<u8>]) -> Cut? {
-  logs = files.map(file => read_log(file))
+fn find_cut_copy(files: [List<u8>]) -> CutCopy? {
+  logs = files.map(file => log_files.parse(file))
   if logs.all(log => log is none) {
-    if not files.all(file => is_cut_in_header(file) or file.starts_with("\n---")) { return none }
-    return mend(try files.find_where(file => is_cut_in_header(file)), first_copy_generation, [])
+    if not files.all(file => log_files.is_cut_in_header(file) or log_files.is_spare(file)) {
+      return none
+    }
+
+    file = try files.find_where(each => log_files.is_cut_in_header(each))
+    return CutCopy { file, generation: log_files.first_copy_generation, records: [] }
   }
 
   file = try logs.find_max_by(log => log?.generation else 0)
@@ -43,85 +98,15 @@ pub fn find(files: [List<u8>]) -> Cut? {
     }
   }
 
-  mend(file, newest.generation, records)
+  CutCopy { file, generation: newest.generation, records }
 }
 
-// A file's last bytes are enough to tell, since no entry has this many zeros in a row.
-pub const ending_size = 16
-
-pub fn may_end_mid_line(ending: [u8]) -> Bool {
-  not ending.ends_with("\n") and ending.any(byte => byte != 0)
-}
-
-pub data PartialLine { bytes: List<u8>, entries_before: Int }
-
-// Returns what server/wal would drop from a file that's cut after its copy.
-pub fn partial_line(file: [u8]) -> PartialLine? {
-  log = try read_log(file)
-  start = try file.find_last('\n')
-  if start < log.copy_end or not log.is_unaltered or not may_end_mid_line(file[start + 1..]) {
-    return none
+// Saves what a log file is about to lose, under the first number that holds nothing else.
+fn keep(folder: Path, name: Str, contents: [u8]) {
+  var number = 1
+  loop {
+    path: Path = "{folder}/{name}.kept-{number}"
+    if not io.exists(path) or io.read(path) == contents { return io.save_private(path, contents) }
+    number += 1
   }
-
-  PartialLine { bytes: file[start..], entries_before: log.records.size }
-}
-
-type LogFile {
-  generation: Int,
-  copy_end: Int,
-  records: List<[u8]>,  // These stop at the first line that's incomplete or altered.
-  is_unaltered: Bool,
-  has_only_copies: Bool,
-}
-
-// Returns none if the file has no valid header.
-fn read_log(file: [u8]) -> LogFile? {
-  lines = whole_lines(file)
-  (generation, copy_end) = try read_header(try checked_body(try lines.first()))
-  var records = List<[u8]>(), is_unaltered = true, copied_count = 0
-  for line in lines[1..] {
-    body = checked_body(line) else {
-      is_unaltered = false
-      break
-    }
-
-    if body.cut(' ') is (position, some(record)) and not record.is_empty() {
-      records.push(record)
-      if position == "0" { copied_count += 1 }
-    }
-  }
-
-  has_only_copies = copied_count == lines.size - 1
-  LogFile { generation, copy_end, records, is_unaltered, has_only_copies }
-}
-
-// Returns the generation, and where the copy ends.
-fn read_header(body: [u8]) -> (Int, Int)? {
-  if body == "1 " { return (1, 0) }
-  (generation, end) = (try body.strip_prefix("#")).cut(' ')
-  (try generation.parse_digits(10), try (try end).parse_digits(10))
-}
-
-fn is_cut_in_header(file: [u8]) -> Bool { file.size < header_size and whole_lines(file).is_empty() }
-
-fn whole_lines(file: [u8]) -> List<[u8]> {
-  end = file.find_last('\n') else return []
-  file[..end].split('\n').filter(line => not line.is_empty())
-}
-
-fn checked_body(line: [u8]) -> [u8]? {
-  (checksum, some(body)) = line.cut(' ') else return none
-  if checksum.parse_digits(10) == Int(crc.crc32c(0, body)) { body } else { none }
-}
-
-fn line_of(body: [u8]) -> List<u8> { concat(["\n{crc.crc32c(0, body)} ", body, "\n"]) }
-
-// Lays out a complete copy of just those records.
-fn mend(file: Int, generation: Int, records: [[u8]]) -> Cut {
-  var lines = List<u8>()
-  for record in records { lines.append(line_of(concat(["0 ", record]))) }
-  lines.append(line_of("{records.size} "))
-
-  padded = concat(["\n".repeat(header_size), line_of("#{generation} {header_size + lines.size}")])
-  Cut { file, whole_entries: records.size, mended: concat([padded.last_items(header_size), lines]) }
 }

@@ -4,6 +4,8 @@
 // would be no smaller than the log.
 pub module
 
+part recovery
+
 import bytes
 import io
 import rules/entries { Entry, Reading, WagonId, Withdrawal }
@@ -13,14 +15,12 @@ import rules/wagon { Recomputed, is_recomputed_from }
 import server/wal
 import ./count { Count }
 import ./cuts
+import ./log_files
 import ./store_error { StoreError }
 
 // Only these functions write to the log or apply an entry, so their claims cover every entry.
 claim never uses wal.BlockingLog.append except [Store.record]
 claim never uses Register.apply except [Store.record, replay]
-
-const log_name = "entries"
-const log_files: List<Text> = ["{log_name}.0", "{log_name}.1"]
 
 // An open register. No other run can use its folder meanwhile.
 pub unique type Store { pub readonly register: Register, log: wal.BlockingLog, saved_count: Count }
@@ -86,7 +86,9 @@ fn check_for_register(folder: Path) {
 }
 
 fn has_log(folder: Path) -> Bool {
-  log_files.any(name => io.exists("{folder}/{name}")) catch e { fail StoreError.cannot_open("{e}") }
+  log_files.names.any(name => io.exists("{folder}/{name}")) catch e {
+    fail StoreError.cannot_open("{e}")
+  }
 }
 
 // The log has a lock too, but that one turns a second run away instead of making it wait.
@@ -94,105 +96,7 @@ fn wait_for_turn(folder: Path) -> io.Lock {
   io.lock("{folder}/") catch e { fail StoreError.cannot_open("{e}") }
 }
 
-fn open(folder: Path) -> Store {
-  // A register never opens with fewer entries than were counted.
-  claim if succeeds {
-    count.read returned result.saved_count
-      and if result.saved_count is :counted(confirmed) { result.register.entry_count >= confirmed }
-  }
-
-  saved_count = count.read(folder)
-  if saved_count is :damaged {
-    Log.line("warning: the count of entries is damaged, so the log can't be checked against it")
-  }
-
-  for name in log_files { keep_partial_entry(folder, name, saved_count) }
-  if open_whole_log(folder, saved_count) is some(store) { return store }
-  mend_cut_log(folder, saved_count)
-  open_whole_log(folder, saved_count) else fail StoreError.damaged
-}
-
-// Returns none if server/wal refuses the log's files, which may only be cut short.
-fn open_whole_log(folder: Path, saved_count: Count) -> Store? {
-  var register = Register.new(), is_rejected = false
-  log = wal.open_blocking(folder, log_name, record => {
-    is_rejected = not replay(edit register, record)
-    not is_rejected
-  }) catch e {
-    if e.cause is not :damaged { fail StoreError.cannot_open(e.operator_message()) }
-    if is_rejected { fail StoreError.damaged }
-    return none
-  }
-
-  saved_count.check_for_loss(register.entry_count)
-  if saved_count is :missing and register.entry_count > 0 {
-    noun = if register.entry_count == 1 { "entry" } else { "entries" }
-    Log.line(
-      "warning: found {register.entry_count} {noun} but no count, so can't check for lost entries"
-    )
-  }
-
-  Store { register, log, saved_count }
-}
-
-// Rewrites a log that's cut short so that it opens, unless the count asks for more than it has.
-// That takes one save, which a crash can't leave half done.
-fn mend_cut_log(folder: Path, saved_count: Count) {
-  {
-    files = log_files.map(name => io.read("{folder}/{name}"))
-    cut = cuts.find(files) else fail StoreError.damaged
-    saved_count.check_for_loss(cut.whole_entries)
-
-    for at, name in log_files { keep(folder, name, files[at]) }
-    Log.line("warning: the log was cut short. Its whole entries are used, and its old files kept")
-    io.save("{folder}/{log_files[cut.file]}", cut.mended)
-  } catch io.Error(e) {
-    fail StoreError.cannot_open("{e}")
-  }
-}
-
-// server/wal drops an entry that's cut in two as it opens the log, and its own copy of that may not
-// outlast the next crash. One that comes after all that were counted is just a crash's leftover.
-fn keep_partial_entry(folder: Path, name: Str, saved_count: Count) {
-  {
-    file = io.open("{folder}/{name}")
-    size = file.size()
-    ending = file.read_exact(max(size - cuts.ending_size, 0), min(size, cuts.ending_size))
-    if ending is some(last) and not cuts.may_end_mid_line(last) { return }
-    partial = cuts.partial_line(file.read_all()) else return
-    if saved_count is :counted(confirmed) and confirmed <= partial.entries_before { return }
-    keep(folder, name, partial.bytes)
-  } catch e {
-    if e.reason is not :missing { fail StoreError.cannot_open("{e}") }
-  }
-}
-
-// Saves what a log file is about to lose, under the first number that holds nothing else.
-fn keep(folder: Path, name: Str, contents: [u8]) {
-  var number = 1
-  loop {
-    path: Path = "{folder}/{name}.kept-{number}"
-    if not io.exists(path) or io.read(path) == contents { return io.save_private(path, contents) }
-    number += 1
-  }
-}
-
 fn Store.save_count(edit self, folder: Path) { @saved_count.save(folder, @register.entry_count) }
-
-fn replay(edit register: Register, record: [u8]) -> Bool {
-  // Whatever `Store.record` saved is accepted again, so no entry can stop the register opening.
-  claim result
-    == (bytes.try_decode<Entry>(record) is some(entry) and (old register).refusal(entry) is none)
-
-  // A record that's accepted is applied, once and as it was saved.
-  claim before Register.apply(_, applied) { bytes.try_decode<Entry>(record) == applied }
-  claim register.entry_count == old register.entry_count + if result { 1 } else { 0 }
-
-  entry = bytes.try_decode<Entry>(record) else return false
-  if register.refusal(entry) is not none { return false }
-  register.apply(entry)
-  true
-}
 
 // Each of these returns once its entry is safe on disk. It fails with a Refusal or a StoreError.
 pub fn Store.add_wagon(edit self, id: WagonId, permitted: Kilograms) {
