@@ -1,9 +1,9 @@
 // What the commands print on standard output.
 import unicode
 import rules/entries { Reading, WagonId }
-import rules/register { ChangedFinding, WithdrawalPreview }
+import rules/register { ReportLine, WithdrawalPreview }
 import rules/tares { EntryNumber, Kilograms }
-import rules/wagon { Recomputed, Wagon, Weighing, Withdrawn }
+import rules/wagon { FindingChange, Recomputed, Wagon, Weighing, Withdrawn }
 
 pub type Outcome = recorded(EntryNumber) | dry_run
 
@@ -57,17 +57,17 @@ pub fn withdrawal(outcome: Outcome, id: WagonId, preview: WithdrawalPreview) -> 
 // Counts what a change of tare does, and lists the findings that it changes.
 pub fn effects(recomputed: [Recomputed]) -> Text {
   net_count = recomputed.count(weighing => weighing.before.net != weighing.after.net)
-  changed = recomputed.filter(weighing => weighing.changes_finding())
+  changed = recomputed.filter_map(weighing => FindingChange.of(weighing))
   summary = "Weighings recomputed: {recomputed.size}, net loads changed: {net_count}, "
     + "findings changed: {changed.size}\n"
   if changed.is_empty() { return summary }
 
   var rows: List<List<Text>> = [change_headings]
-  for weighing in changed { rows.push(change_cells(weighing)) }
+  for change in changed { rows.push(change_cells(change)) }
   summary + unicode.format_table(rows, change_alignments)
 }
 
-pub fn report(lines: [ChangedFinding]) -> Text {
+pub fn report(lines: [ReportLine]) -> Text {
   if lines.is_empty() { return "No findings changed\n" }
 
   var rows: List<List<Text>> = [["Correction", "Wagon", "Effective", "Tare"] + change_headings]
@@ -75,17 +75,17 @@ pub fn report(lines: [ChangedFinding]) -> Text {
   unicode.format_table(rows, [:right, :left, :left, :right] + change_alignments)
 }
 
-fn report_cells(line: ChangedFinding) -> List<Text> {
+fn report_cells(line: ReportLine) -> List<Text> {
   match line.cause {
     :correction(tare) =>
-      ["{tare.entry}", line.wagon, "{tare.date}", "{tare.weight}"] + change_cells(line.weighing)
+      ["{tare.entry}", line.wagon, "{tare.date}", "{tare.weight}"] + change_cells(line.change)
     :withdrawal(entry, target, date) => {
-      changes = change_cells(line.weighing, note: ", entry {target} withdrawn")
-      ["{entry}", line.wagon, "{date}", "{line.weighing.after.tare.weight}"] + changes
+      changes = change_cells(line.change, note: ", entry {target} withdrawn")
+      ["{entry}", line.wagon, "{date}", "{line.change.after.tare.weight}"] + changes
     }
     :permit(entry, permitted) => {
-      changes = change_cells(line.weighing, note: ", permitted load {permitted} kg")
-      ["{entry}", line.wagon, "-", "{line.weighing.after.tare.weight}"] + changes
+      changes = change_cells(line.change, note: ", permitted load {permitted} kg")
+      ["{entry}", line.wagon, "-", "{line.change.after.tare.weight}"] + changes
     }
   }
 }
@@ -93,13 +93,13 @@ fn report_cells(line: ChangedFinding) -> List<Text> {
 const change_headings: List<Text> = ["Weighing", "Date", "Old net", "New net", "Overload"]
 const change_alignments: List<unicode.Align> = [:right, :left, :right, :right, :left]
 
-fn change_cells(weighing: Recomputed, note: Str = "") -> List<Text> {
+fn change_cells(change: FindingChange, note: Str = "") -> List<Text> {
   [
-    "{weighing.after.entry}",
-    "{weighing.after.date}",
-    "{weighing.before.net}",
-    if weighing.after.is_withdrawn { "-" } else { "{weighing.after.net}" },
-    if weighing.after.is_overloaded { "RAISED{note}" } else { "cleared{note}" },
+    "{change.after.entry}",
+    "{change.after.date}",
+    "{change.before.net}",
+    if change.after.is_withdrawn { "-" } else { "{change.after.net}" },
+    if change.after.is_overloaded { "RAISED{note}" } else { "cleared{note}" },
   ]
 }
 

@@ -6,14 +6,14 @@ import ./entries { Entry, Reading, WagonId, Withdrawal }
 import ./entry_dates { EntryDates }
 import ./tares { EntryNumber, Kilograms, Tare, is_in_force }
 import ./wagon {
-  Recomputed, Recorded, Wagon, Weighing, Withdrawn, comes_before, compare_from, has_same_load,
+  FindingChange, Recomputed, Recorded, Wagon, Weighing, Withdrawn, comes_before, has_same_load,
   is_recomputed_from, is_permit_applied, is_tare_added, is_withdrawn_from, struck_out,
 }
 
 pub type Register {
   pub readonly wagons: Map<WagonId, Wagon>,
   pub readonly entry_count: Int,
-  pub readonly changed_findings: List<ChangedFinding>,
+  pub readonly changed_findings: List<ReportLine>,
   dates: EntryDates,
 }
   claim @dates.count() == @entry_count
@@ -32,7 +32,7 @@ pub type Register {
   claim is_in_order(@changed_findings)
 
 // An overload finding that a correction, a withdrawal or a permit raised or cleared.
-pub data ChangedFinding { wagon: WagonId, cause: Cause, weighing: Recomputed }
+pub data ReportLine { wagon: WagonId, cause: Cause, change: FindingChange }
 
 pub type Cause =
   | correction(Tare)
@@ -282,8 +282,10 @@ pub fn Register.preview_correction(self, correction: Reading) -> List<Recomputed
   // right.
   claim fails == (@refusal(:correction(correction)) is not none)
 
-  var wagon = copy @wagons.get(correction.wagon) else fail Refusal.unknown_wagon
-  wagon.add_tare(tare_of(correction, @next_entry()))
+  wagon = @wagons.get(correction.wagon) else fail Refusal.unknown_wagon
+  var tares = copy wagon.tares
+  tares.add(tare_of(correction, @next_entry()))
+  wagon.preview_with(tares, correction.date)
 }
 
 // What a withdrawal takes back. For a tare, there's also each standing weighing from its date on.
@@ -294,15 +296,18 @@ pub fn Register.preview_withdrawal(self, withdrawal: Withdrawal) -> WithdrawalPr
     fails Refusal {
   claim fails == (@refusal(:withdrawal(withdrawal)) is not none)
 
+  // The claims about what a withdrawal shows only cover a preview that returns.
+  claim never panics except [Register.next_entry]
+
   if @refusal(:withdrawal(withdrawal)) is some(refusal) { fail refusal }
   withdrawn = @withdrawn_by(withdrawal)
   match withdrawn.target {
     :weighing(weighing) => :weighing(weighing)
     :tare(tare) => {
-      was = @wagons[withdrawal.wagon]
-      var now = copy was
-      _ = now.withdraw(withdrawn)
-      :tare(tare, compare_from(tare.date, was, now))
+      wagon = @wagons[withdrawal.wagon]
+      var tares = copy wagon.tares
+      tares.remove(tare)
+      :tare(tare, wagon.preview_with(tares, tare.date))
     }
   }
 }
@@ -320,7 +325,7 @@ fn tare_of(reading: Reading, entry: EntryNumber) -> Tare {
   Tare { entry, date: reading.date, weight: reading.weight }
 }
 
-fn correct(edit wagon: Wagon, id: WagonId, correction: Tare) -> List<ChangedFinding> {
+fn correct(edit wagon: Wagon, id: WagonId, correction: Tare) -> List<ReportLine> {
   proved require wagon.is_older_than(correction.entry)
   claim is_tare_added(correction, old wagon, wagon)
   claim is_report_of(result, id, :correction(correction), old wagon, wagon)
@@ -328,7 +333,7 @@ fn correct(edit wagon: Wagon, id: WagonId, correction: Tare) -> List<ChangedFind
   report_lines(id, :correction(correction), wagon.add_tare(correction))
 }
 
-fn withdraw(edit wagon: Wagon, id: WagonId, take withdrawn: Withdrawn) -> List<ChangedFinding> {
+fn withdraw(edit wagon: Wagon, id: WagonId, take withdrawn: Withdrawn) -> List<ReportLine> {
   proved require wagon.can_withdraw(withdrawn.target)
   claim is_withdrawn_from(withdrawn, old wagon, wagon)
   claim is_report_of_withdrawal(result, id, old wagon, wagon)
@@ -342,17 +347,15 @@ fn permit(
   id: WagonId,
   entry: EntryNumber,
   permitted: Kilograms,
-) -> List<ChangedFinding> {
+) -> List<ReportLine> {
   claim is_permit_applied(entry, permitted, old wagon, wagon)
   claim is_report_of(result, id, :permit(entry, permitted), old wagon, wagon)
 
   report_lines(id, :permit(entry, permitted), wagon.permit(entry, permitted))
 }
 
-fn report_lines(id: WagonId, cause: Cause, recomputed: [Recomputed]) -> List<ChangedFinding> {
-  recomputed
-    .filter(weighing => weighing.changes_finding())
-    .map(weighing => ChangedFinding { wagon: id, cause, weighing })
+fn report_lines(id: WagonId, cause: Cause, changes: [FindingChange]) -> List<ReportLine> {
+  changes.map(change => ReportLine { wagon: id, cause, change })
 }
 
 // The entry with that number has the same wagon, date and weight, and hasn't been replaced or
@@ -462,12 +465,12 @@ spec fn is_preview_of(preview: WithdrawalPreview, was: Wagon, now: Wagon) -> Boo
 }
 
 // A report goes by cause, oldest first, and then by weighing.
-spec fn is_in_order(report: [ChangedFinding]) -> Bool {
+spec fn is_in_order(report: [ReportLine]) -> Bool {
   every i in 0..report.size {
     every j in i + 1..report.size {
       report[i].cause.entry() < report[j].cause.entry()
         or (report[i].cause == report[j].cause
-          and comes_before(report[i].weighing.before, report[j].weighing.before))
+          and comes_before(report[i].change.before, report[j].change.before))
     }
   }
 }
@@ -475,7 +478,7 @@ spec fn is_in_order(report: [ChangedFinding]) -> Bool {
 // The report has every finding that differs between `was` and `now`, once each and in order, and
 // nothing else.
 spec fn is_report_of(
-  report: [ChangedFinding],
+  report: [ReportLine],
   id: WagonId,
   cause: Cause,
   was: Wagon,
@@ -486,37 +489,28 @@ spec fn is_report_of(
     and every i, before in was.weighings {
       if before.is_overloaded != now.weighings[i].is_overloaded {
         any line in report {
-          line.weighing.before == before and line.weighing.after == now.weighings[i]
+          line.change.before == before and line.change.after == now.weighings[i]
         }
       }
     }
     and every line in report {
       line.wagon == id
         and line.cause == cause
-        and line.weighing.before.is_overloaded != line.weighing.after.is_overloaded
+        and line.change.before.is_overloaded != line.change.after.is_overloaded
         and any i, before in was.weighings {
-          line.weighing.before == before and line.weighing.after == now.weighings[i]
+          line.change.before == before and line.change.after == now.weighings[i]
         }
     }
 }
 
 // The same, for the wagon's latest withdrawal. If that's of a weighing, no other has changed.
-spec fn is_report_of_withdrawal(
-  report: [ChangedFinding],
-  id: WagonId,
-  was: Wagon,
-  now: Wagon,
-) -> Bool {
+spec fn is_report_of_withdrawal(report: [ReportLine], id: WagonId, was: Wagon, now: Wagon) -> Bool {
   withdrawn = now.withdrawn.last() else return false
   cause = Cause.withdrawal(withdrawn.by, withdrawn.target.entry(), withdrawn.target.date())
   match withdrawn.target {
     :weighing(before) => if before.is_overloaded {
       report == [
-        ChangedFinding {
-          wagon: id,
-          cause,
-          weighing: Recomputed { before, after: struck_out(before) },
-        },
+        ReportLine { wagon: id, cause, change: Recomputed { before, after: struck_out(before) } },
       ]
     } else {
       report.size == 0

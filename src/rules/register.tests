@@ -37,7 +37,7 @@ test "a finding that's raised and then cleared is reported both times" {
   register.record(:correction(reading("A", 10, 19_999)))
   register.record(:correction(reading("A", 10, 19_000)))  // It's still overloaded.
   register.record(:correction(reading("A", 10, 20_000)))
-  expect register.changed_findings.map(line => (line.cause.entry(), line.weighing.after.net))
+  expect register.changed_findings.map(line => (line.cause.entry(), line.change.after.net))
     == [(7, 60_001), (9, 60_000)]
   expect register.wagons["B"] == yard().wagons["B"]
 }

@@ -156,6 +156,9 @@ pub data Recomputed { before: Weighing, after: Weighing }
 
 pub fn Recomputed.changes_finding(self) -> Bool { @before.is_overloaded != @after.is_overloaded }
 
+// An entry returns just these, for the report. Only a preview lists every weighing that's reached.
+pub type FindingChange = Recomputed where it.changes_finding()
+
 // No weighing is lost, what the weighbridge recorded isn't altered, and a weighing that's withdrawn
 // or is from before that date isn't touched at all.
 spec fn keeps_weighings(date: Date, was: [Weighing], now: [Weighing]) -> Bool {
@@ -205,7 +208,7 @@ pub spec fn is_recomputed_from(date: Date, list: [Recomputed], was: Wagon, now: 
 }
 
 // The list has just the weighings whose findings differ.
-pub spec fn are_changes(list: [Recomputed], was: Wagon, now: Wagon) -> Bool {
+pub spec fn are_changes(list: [FindingChange], was: Wagon, now: Wagon) -> Bool {
   are_pairs(list, was.weighings, now.weighings)
     and every each in list { each.before.is_overloaded != each.after.is_overloaded }
     and every i, before in was.weighings {
@@ -214,26 +217,30 @@ pub spec fn are_changes(list: [Recomputed], was: Wagon, now: Wagon) -> Bool {
     }
 }
 
-// Adds a tare, and recomputes and returns every standing weighing on or after its date.
-pub fn Wagon.add_tare(edit self, tare: Tare) -> List<Recomputed> {
+// Adds a tare, and recomputes every standing weighing on or after its date.
+pub fn Wagon.add_tare(edit self, tare: Tare) -> List<FindingChange> {
   proved require @is_older_than(tare.entry)
   claim is_tare_added(tare, old self, self)
-  claim is_recomputed_from(tare.date, result, old self, self)
+  claim are_changes(result, old self, self)
 
   @tares.add(tare)
   first = search.partition_point(@weighings, weighing => weighing.date < tare.date)
-  var recomputed = List<Recomputed>()
+  var changed = List<FindingChange>()
   for at in first..@weighings.size {
-    // The standing weighings from `first` up to `at` are in the result, and the rest are still as
-    // they were.
-    invariant recomputed.size <= at - first
-    invariant are_pairs(recomputed, (old @weighings)[..at], @weighings[..at])
-    invariant every each in recomputed { is_reached(tare.date, each.before) }
+    // The standing weighings from `first` up to `at` are recomputed, and the rest are still as they
+    // were.
     invariant every i, was in old @weighings {
       if first <= i < at and not was.is_withdrawn {
-        recomputed.has(Recomputed { before: was, after: @weighings[i] })
+        is_reassessed(was, @weighings[i], @tares.all, @permitted)
       } else {
         @weighings[i] == was
+      }
+    }
+
+    invariant are_pairs(changed, (old @weighings)[..at], @weighings[..at])
+    invariant every i, was in old @weighings {
+      if was.is_overloaded != @weighings[i].is_overloaded {
+        changed.has(Recomputed { before: was, after: @weighings[i] })
       }
     }
 
@@ -241,11 +248,22 @@ pub fn Wagon.add_tare(edit self, tare: Tare) -> List<Recomputed> {
     if before.is_withdrawn { continue }
     in_force = @tares.in_force(before.date) else panic("the new tare is dated no later")
     after = assess(before.entry, before.date, before.gross, in_force, @permitted)
-    recomputed.push(Recomputed { before, after })
+    if after.is_overloaded != before.is_overloaded { changed.push(Recomputed { before, after }) }
     @weighings[at] = after
   }
 
-  recomputed
+  changed
+}
+
+// `after` has the figures of `before`, and the net load and finding that those tares give them.
+spec fn is_reassessed(
+  before: Weighing,
+  after: Weighing,
+  tares: [Tare],
+  permitted: Kilograms,
+) -> Bool {
+  is_in_force(tares, after.tare, before.date)
+    and after == assess(before.entry, before.date, before.gross, after.tare, permitted)
 }
 
 // Returns where the weighing with that entry and date is, or would be.
@@ -304,7 +322,12 @@ pub spec fn struck_out(weighing: Weighing) -> Weighing {
 }
 
 // The list has just the findings that withdrawing the target raised or cleared.
-pub spec fn are_changes_by(target: Recorded, list: [Recomputed], was: Wagon, now: Wagon) -> Bool {
+pub spec fn are_changes_by(
+  target: Recorded,
+  list: [FindingChange],
+  was: Wagon,
+  now: Wagon,
+) -> Bool {
   match target {
     :weighing(before) => if before.is_overloaded {
       list == [Recomputed { before, after: struck_out(before) }]
@@ -344,7 +367,7 @@ pub fn Wagon.first_to_need(self, tare: Tare) -> Weighing? {
 }
 
 // Takes back a standing entry, and returns each weighing whose finding this changes.
-pub fn Wagon.withdraw(edit self, take withdrawn: Withdrawn) -> List<Recomputed> {
+pub fn Wagon.withdraw(edit self, take withdrawn: Withdrawn) -> List<FindingChange> {
   proved require @can_withdraw(withdrawn.target)
   claim is_withdrawn_from(withdrawn, old self, self)
   claim are_changes_by(withdrawn.target, result, old self, self)
@@ -358,7 +381,7 @@ pub fn Wagon.withdraw(edit self, take withdrawn: Withdrawn) -> List<Recomputed> 
   changed
 }
 
-fn Wagon.withdraw_weighing(edit self, before: Weighing) -> List<Recomputed> {
+fn Wagon.withdraw_weighing(edit self, before: Weighing) -> List<FindingChange> {
   proved require @can_withdraw(:weighing(before))
   claim has_same_load(old self, self) and @withdrawn == old @withdrawn
   claim is_taken_out(:weighing(before), old self, self)
@@ -373,14 +396,14 @@ fn Wagon.withdraw_weighing(edit self, before: Weighing) -> List<Recomputed> {
 }
 
 // This visits only the weighings that had the tare, since it's done again at every opening.
-fn Wagon.withdraw_tare(edit self, tare: Tare) -> List<Recomputed> {
+fn Wagon.withdraw_tare(edit self, tare: Tare) -> List<FindingChange> {
   proved require @can_withdraw(:tare(tare))
   claim has_same_load(old self, self) and @withdrawn == old @withdrawn
   claim is_taken_out(:tare(tare), old self, self)
   claim are_changes(result, old self, self)
 
   @tares.remove(tare)
-  var changed = List<Recomputed>()
+  var changed = List<FindingChange>()
   successor = @tares.in_force(tare.date) else return changed  // No standing weighing had it.
   first = search.partition_point(@weighings, weighing => weighing.date < tare.date)
   for at in first..@weighings.size {
@@ -396,7 +419,6 @@ fn Wagon.withdraw_tare(edit self, tare: Tare) -> List<Recomputed> {
     }
 
     invariant are_pairs(changed, (old @weighings)[..at], @weighings[..at])
-    invariant every each in changed { each.before.is_overloaded != each.after.is_overloaded }
     invariant every i, was in old @weighings {
       if was.is_overloaded != @weighings[i].is_overloaded {
         changed.has(Recomputed { before: was, after: @weighings[i] })
@@ -432,7 +454,7 @@ pub spec fn is_permit_applied(
 }
 
 // Replaces the permitted load, for weighings of any date, and returns each whose finding changes.
-pub fn Wagon.permit(edit self, entry: EntryNumber, permitted: Kilograms) -> List<Recomputed> {
+pub fn Wagon.permit(edit self, entry: EntryNumber, permitted: Kilograms) -> List<FindingChange> {
   claim is_permit_applied(entry, permitted, old self, self)
   claim are_changes(result, old self, self)
 
@@ -441,7 +463,7 @@ pub fn Wagon.permit(edit self, entry: EntryNumber, permitted: Kilograms) -> List
 
   @permitted = permitted
   @latest_permit = entry
-  var changed = List<Recomputed>()
+  var changed = List<FindingChange>()
   for at in 0..@weighings.size {
     // The standing weighings up to `at` are held to the new load, and the rest are still as they
     // were.
@@ -454,7 +476,6 @@ pub fn Wagon.permit(edit self, entry: EntryNumber, permitted: Kilograms) -> List
     }
 
     invariant are_pairs(changed, (old @weighings)[..at], @weighings[..at])
-    invariant every each in changed { each.before.is_overloaded != each.after.is_overloaded }
     invariant every i, was in old @weighings {
       if was.is_overloaded != @weighings[i].is_overloaded {
         changed.has(Recomputed { before: was, after: @weighings[i] })
@@ -472,25 +493,49 @@ pub fn Wagon.permit(edit self, entry: EntryNumber, permitted: Kilograms) -> List
   changed
 }
 
-// Returns each standing weighing from that date on, before and after a change to the wagon's tares.
-pub fn compare_from(date: Date, was: Wagon, now: Wagon) -> List<Recomputed> {
-  proved require now.weighings.size == was.weighings.size
-  claim is_recomputed_from(date, result, was, now)
-
-  var compared = List<Recomputed>()
-  for at, before in was.weighings {
-    invariant are_pairs(compared, was.weighings[..at], now.weighings[..at])
-    invariant every each in compared { is_reached(date, each.before) }
-    invariant every i, each in was.weighings[..at] {
-      if is_reached(date, each) {
-        compared.has(Recomputed { before: each, after: now.weighings[i] })
-      }
-    }
-
-    if before.date >= date and not before.is_withdrawn {
-      compared.push(Recomputed { before, after: now.weighings[at] })
+// Returns each standing weighing from that date on, as it is and as it would be with those tares.
+pub fn Wagon.preview_with(self, tares: TareHistory, date: Date) -> List<Recomputed> {
+  proved require every weighing in @weighings {
+    if is_reached(date, weighing) {
+      any tare in tares.all { tare.date <= weighing.date }
     }
   }
 
-  compared
+  claim never panics
+  claim every now: Wagon {
+    if is_given_tares(tares, date, self, now) { is_recomputed_from(date, result, self, now) }
+  }
+
+  first = search.partition_point(@weighings, weighing => weighing.date < date)
+  var recomputed = List<Recomputed>()
+  for at in first..@weighings.size {
+    invariant recomputed.size <= at - first
+    invariant every now: Wagon {
+      if is_given_tares(tares, date, self, now) {
+        are_pairs(recomputed, @weighings[..at], now.weighings[..at])
+          and every i, each in @weighings[..at] {
+            if is_reached(date, each) {
+              recomputed.has(Recomputed { before: each, after: now.weighings[i] })
+            }
+          }
+      }
+    }
+
+    invariant every each in recomputed { is_reached(date, each.before) }
+
+    before = @weighings[at]
+    if before.is_withdrawn { continue }
+    in_force = tares.in_force(before.date) else panic("each has a tare")
+    after = assess(before.entry, before.date, before.gross, in_force, @permitted)
+    recomputed.push(Recomputed { before, after })
+  }
+
+  recomputed
+}
+
+// The wagon now has just those tares, which reach no weighing from before that date.
+spec fn is_given_tares(tares: TareHistory, date: Date, was: Wagon, now: Wagon) -> Bool {
+  has_same_load(was, now)
+    and keeps_weighings(date, was.weighings, now.weighings)
+    and every each: Tare { now.tares.all.has(each) == tares.all.has(each) }
 }

@@ -39,8 +39,8 @@ test "weighings are kept by date, and then in the order they were recorded" {
 
 test "a late tare recomputes the weighings on and after its date" {
   var wagon = full_wagon()
-  recomputed = wagon.add_tare(Tare { entry: 5, date: march(10), weight: 19_900 })
-  expect recomputed.map(each => (each.before.net, each.after.net, each.changes_finding()))
+  changes = wagon.add_tare(Tare { entry: 5, date: march(10), weight: 19_900 })
+  expect changes.map(each => (each.before.net, each.after.net, each.changes_finding()))
     == [(60_000, 60_100, true), (60_000, 60_100, true)]
   expect wagon.nets() == [60_000, 60_100, 60_100]
   expect wagon.findings() == [false, true, true]
@@ -49,8 +49,11 @@ test "a late tare recomputes the weighings on and after its date" {
 test "a tare with a later date stays in force" {
   var wagon = full_wagon()
   _ = wagon.add_tare(Tare { entry: 5, date: march(12), weight: 20_500 })
-  recomputed = wagon.add_tare(Tare { entry: 6, date: march(2), weight: 19_900 })
+  was = copy wagon
+  changes = wagon.add_tare(Tare { entry: 6, date: march(2), weight: 19_900 })
+  recomputed = was.preview_with(wagon.tares, march(2))
   expect recomputed.map(each => each.changes_finding()) == [true, true, false]
+  expect changes == recomputed[..2]
   expect wagon.nets() == [60_100, 60_100, 59_500]
 }
 
