@@ -1,6 +1,8 @@
 // One wagon's tares and weighings, and the rules for net loads and overload findings.
 pub module
 
+part wagon_spec
+
 import time { Date }
 import ./search
 import ./tares { EntryNumber, Kilograms, Tare, TareHistory, is_in_force }
@@ -97,23 +99,6 @@ pub type Wagon {
     }
   }
 
-// All of the wagon's weighings, tares and withdrawn entries were recorded before that entry.
-pub spec fn Wagon.is_older_than(self, entry: EntryNumber) -> Bool {
-  every tare in @tares.all { tare.entry < entry }
-    and every weighing in @weighings { weighing.entry < entry }
-    and every each in @withdrawn { each.target.entry() < entry }
-}
-
-// Weighings go by date, and those of one date in the order that they were confirmed.
-pub spec fn comes_before(a: Weighing, b: Weighing) -> Bool {
-  a.date < b.date or (a.date == b.date and a.entry < b.entry)
-}
-
-// The permitted load is the same, and comes from the same entry.
-pub spec fn has_same_load(was: Wagon, now: Wagon) -> Bool {
-  now.permitted == was.permitted and now.latest_permit == was.latest_permit
-}
-
 pub fn Wagon.new(permitted: Kilograms) -> Wagon {
   Wagon { permitted, latest_permit: none, tares: TareHistory.new(), weighings: [], withdrawn: [] }
 }
@@ -159,64 +144,6 @@ pub fn Recomputed.changes_finding(self) -> Bool { @before.is_overloaded != @afte
 // An entry returns just these, for the report. Only a preview lists every weighing that's reached.
 pub type FindingChange = Recomputed where it.changes_finding()
 
-// No weighing is lost, what the weighbridge recorded isn't altered, and a weighing that's withdrawn
-// or is from before that date isn't touched at all.
-spec fn keeps_weighings(date: Date, was: [Weighing], now: [Weighing]) -> Bool {
-  now.size == was.size and every i, before in was {
-    after = now[i]
-    after.entry == before.entry
-      and after.date == before.date
-      and after.gross == before.gross
-      and after.is_withdrawn == before.is_withdrawn
-      and (is_reached(date, before) or after == before)
-  }
-}
-
-spec fn is_reached(date: Date, weighing: Weighing) -> Bool {
-  weighing.date >= date and not weighing.is_withdrawn
-}
-
-// The wagon has gained just that tare.
-pub spec fn is_tare_added(tare: Tare, was: Wagon, now: Wagon) -> Bool {
-  has_same_load(was, now)
-    and now.withdrawn == was.withdrawn
-    and keeps_weighings(tare.date, was.weighings, now.weighings)
-    and every each: Tare {
-      now.tares.all.has(each) == (each == tare or was.tares.all.has(each))
-    }
-}
-
-// The list has some of the weighings, once each and in order, as they were and as they are now.
-spec fn are_pairs(list: [Recomputed], was: [Weighing], now: [Weighing]) -> Bool {
-  now.size == was.size
-    and every each in list {
-      any i, before in was { each.before == before and each.after == now[i] }
-    }
-    and every i in 0..list.size {
-      every j in i + 1..list.size { comes_before(list[i].before, list[j].before) }
-    }
-}
-
-// The list has just the standing weighings from that date on.
-pub spec fn is_recomputed_from(date: Date, list: [Recomputed], was: Wagon, now: Wagon) -> Bool {
-  opaque
-  are_pairs(list, was.weighings, now.weighings)
-    and every each in list { is_reached(date, each.before) }
-    and every i, before in was.weighings {
-      if is_reached(date, before) { list.has(Recomputed { before, after: now.weighings[i] }) }
-    }
-}
-
-// The list has just the weighings whose findings differ.
-pub spec fn are_changes(list: [FindingChange], was: Wagon, now: Wagon) -> Bool {
-  are_pairs(list, was.weighings, now.weighings)
-    and every each in list { each.before.is_overloaded != each.after.is_overloaded }
-    and every i, before in was.weighings {
-      after = now.weighings[i]
-      if before.is_overloaded != after.is_overloaded { list.has(Recomputed { before, after }) }
-    }
-}
-
 // Adds a tare, and recomputes every standing weighing on or after its date.
 pub fn Wagon.add_tare(edit self, tare: Tare) -> List<FindingChange> {
   proved require @is_older_than(tare.entry)
@@ -255,87 +182,9 @@ pub fn Wagon.add_tare(edit self, tare: Tare) -> List<FindingChange> {
   changed
 }
 
-// `after` has the figures of `before`, and the net load and finding that those tares give them.
-spec fn is_reassessed(
-  before: Weighing,
-  after: Weighing,
-  tares: [Tare],
-  permitted: Kilograms,
-) -> Bool {
-  is_in_force(tares, after.tare, before.date)
-    and after == assess(before.entry, before.date, before.gross, after.tare, permitted)
-}
-
 // Returns where the weighing with that entry and date is, or would be.
 fn position(weighings: [Weighing], entry: EntryNumber, date: Date) -> Int {
   weighings.partition_point(each => each.date < date or (each.date == date and each.entry < entry))
-}
-
-pub spec fn Wagon.is_standing(self, recorded: Recorded) -> Bool {
-  match recorded {
-    :weighing(weighing) => @weighings.has(weighing) and not weighing.is_withdrawn
-    :tare(tare) => @tares.all.has(tare)
-  }
-}
-
-// Without that tare, the weighing would be left standing with none in force.
-pub spec fn Wagon.needs(self, weighing: Weighing, tare: Tare) -> Bool {
-  not weighing.is_withdrawn
-    and every other in @tares.all { other == tare or other.date > weighing.date }
-}
-
-pub spec fn Wagon.can_withdraw(self, target: Recorded) -> Bool {
-  @is_standing(target)
-    and if target is :tare(tare) {
-      every weighing in @weighings { not @needs(weighing, tare) }
-    }
-}
-
-// The wagon has lost just that entry, and has a note of it.
-pub spec fn is_withdrawn_from(withdrawn: Withdrawn, was: Wagon, now: Wagon) -> Bool {
-  has_same_load(was, now)
-    and now.withdrawn == was.withdrawn + [withdrawn]
-    and is_taken_out(withdrawn.target, was, now)
-}
-
-spec fn is_taken_out(target: Recorded, was: Wagon, now: Wagon) -> Bool {
-  match target {
-    :weighing(weighing) => now.tares == was.tares
-      and now.weighings.size <= was.weighings.size
-      and every i, before in was.weighings {
-        if before == weighing {
-          i >= now.weighings.size or now.weighings[i] == struck_out(weighing)
-        } else if i < now.weighings.size {
-          now.weighings[i] == before
-        } else {
-          before.is_withdrawn
-        }
-      }
-    :tare(tare) => keeps_weighings(tare.date, was.weighings, now.weighings) and every each: Tare {
-      now.tares.all.has(each) == (each != tare and was.tares.all.has(each))
-    }
-  }
-}
-
-pub spec fn struck_out(weighing: Weighing) -> Weighing {
-  Weighing { ..weighing, is_overloaded: false, is_withdrawn: true }
-}
-
-// The list has just the findings that withdrawing the target raised or cleared.
-pub spec fn are_changes_by(
-  target: Recorded,
-  list: [FindingChange],
-  was: Wagon,
-  now: Wagon,
-) -> Bool {
-  match target {
-    :weighing(before) => if before.is_overloaded {
-      list == [Recomputed { before, after: struck_out(before) }]
-    } else {
-      list.size == 0
-    }
-    :tare(_) => are_changes(list, was, now)
-  }
 }
 
 // Returns the standing weighing or tare with that entry and date.
@@ -436,23 +285,6 @@ fn Wagon.withdraw_tare(edit self, tare: Tare) -> List<FindingChange> {
   changed
 }
 
-// The wagon has that permitted load from that entry, and nothing else differs but its findings.
-pub spec fn is_permit_applied(
-  entry: EntryNumber,
-  permitted: Kilograms,
-  was: Wagon,
-  now: Wagon,
-) -> Bool {
-  now.permitted == permitted
-    and now.latest_permit == entry
-    and now.tares == was.tares
-    and now.withdrawn == was.withdrawn
-    and now.weighings.size == was.weighings.size
-    and every i, before in was.weighings {
-      now.weighings[i] == Weighing { ..before, is_overloaded: now.weighings[i].is_overloaded }
-    }
-}
-
 // Replaces the permitted load, for weighings of any date, and returns each whose finding changes.
 pub fn Wagon.permit(edit self, entry: EntryNumber, permitted: Kilograms) -> List<FindingChange> {
   claim is_permit_applied(entry, permitted, old self, self)
@@ -531,11 +363,4 @@ pub fn Wagon.preview_with(self, tares: TareHistory, date: Date) -> List<Recomput
   }
 
   recomputed
-}
-
-// The wagon now has just those tares, which reach no weighing from before that date.
-spec fn is_given_tares(tares: TareHistory, date: Date, was: Wagon, now: Wagon) -> Bool {
-  has_same_load(was, now)
-    and keeps_weighings(date, was.weighings, now.weighings)
-    and every each: Tare { now.tares.all.has(each) == tares.all.has(each) }
 }
