@@ -73,19 +73,7 @@ pub fn Register.next_entry(self) -> EntryNumber {
 // Returns why the entry can't be applied, or none if it can. Saved entries are tested again each
 // time that the register is opened, so a stricter rule here could lock the yard out of its data.
 pub fn Register.refusal(self, entry: Entry) -> Refusal? {
-  claim (result is none) == match entry {
-    :wagon(id, _) => not @wagons.has(id)
-    :tare(reading) => @wagons.get(reading.wagon) is some(wagon)
-      and wagon.weighings.all(weighing => weighing.is_withdrawn or weighing.date < reading.date)
-    :weighing(reading) => @wagons.get(reading.wagon) is some(wagon)
-      and wagon.tares.all.any(tare => tare.date <= reading.date)
-    :correction(reading) => @wagons.has(reading.wagon)
-    :withdrawal(withdrawal) => @wagons.get(withdrawal.wagon) is some(wagon)
-      and any target: Recorded {
-        target.entry() == withdrawal.target and wagon.can_withdraw(target)
-      }
-    :permit(id, permitted) => @wagons.get(id) is some(wagon) and wagon.permitted != permitted
-  }
+  claim (result is none) == is_allowed(self, entry)
 
   // An entry that's already withdrawn is refused as such, with the number of its withdrawal.
   claim if entry is :withdrawal(withdrawal) and @wagons.get(withdrawal.wagon) is some(wagon) {
@@ -185,12 +173,7 @@ pub fn Register.apply(edit self, entry: Entry) {
 
   claim @wagons.get(entry.wagon_id()) is some(now) and match (old @wagons).get(entry.wagon_id()) {
     some(was) => is_applied(entry, @entry_count, was, now)
-    none => entry is :wagon(_, permitted)
-      and now.permitted == permitted
-      and now.latest_permit is none
-      and now.weighings.is_empty()
-      and now.tares.all.is_empty()
-      and now.withdrawn.is_empty()
+    none => entry is :wagon(_, permitted) and is_new(now, permitted)
   }
 
   // The same entry again is a repeat or is refused, so a retry after a crash adds nothing.
@@ -221,32 +204,7 @@ pub fn Register.apply(edit self, entry: Entry) {
   // The report keeps what it had, and only a correction, a withdrawal or a permit adds to it.
   claim @changed_findings.size >= old @changed_findings.size
   claim @changed_findings[..old @changed_findings.size] == old @changed_findings
-  claim if entry is :correction(reading) {
-    is_report_of(
-      @changed_findings[old @changed_findings.size..],
-      reading.wagon,
-      :correction(tare_of(reading, @entry_count)),
-      (old @wagons)[reading.wagon],
-      @wagons[reading.wagon],
-    )
-  } else if entry is :withdrawal(withdrawal) {
-    is_report_of_withdrawal(
-      @changed_findings[old @changed_findings.size..],
-      withdrawal.wagon,
-      (old @wagons)[withdrawal.wagon],
-      @wagons[withdrawal.wagon],
-    )
-  } else if entry is :permit(id, permitted) {
-    is_report_of(
-      @changed_findings[old @changed_findings.size..],
-      id,
-      :permit(@entry_count, permitted),
-      (old @wagons)[id],
-      @wagons[id],
-    )
-  } else {
-    @changed_findings == old @changed_findings
-  }
+  claim is_reported(entry, @changed_findings[old @changed_findings.size..], old self, self)
 
   number = @next_entry()
   match entry {

@@ -1,6 +1,24 @@
 // The terms that the register's claims use, and two proofs about them. None of this runs.
 part of register
 
+// What the rules ask of each kind of entry.
+spec fn is_allowed(register: Register, entry: Entry) -> Bool {
+  match entry {
+    :wagon(id, _) => not register.wagons.has(id)
+    :tare(reading) => register.wagons.get(reading.wagon) is some(wagon)
+      and wagon.weighings.all(weighing => weighing.is_withdrawn or weighing.date < reading.date)
+    :weighing(reading) => register.wagons.get(reading.wagon) is some(wagon)
+      and wagon.tares.all.any(tare => tare.date <= reading.date)
+    :correction(reading) => register.wagons.has(reading.wagon)
+    :withdrawal(withdrawal) => register.wagons.get(withdrawal.wagon) is some(wagon)
+      and any target: Recorded {
+        target.entry() == withdrawal.target and wagon.can_withdraw(target)
+      }
+    :permit(id, permitted) =>
+      register.wagons.get(id) is some(wagon) and wagon.permitted != permitted
+  }
+}
+
 spec fn is_named(register: Register, withdrawal: Withdrawal, target: Recorded) -> Bool {
   register.wagons.get(withdrawal.wagon) is some(wagon)
     and wagon.is_standing(target)
@@ -56,6 +74,14 @@ spec fn has_figures_of(a: Weighing, b: Weighing) -> Bool {
   a.entry == b.entry and a.date == b.date and a.gross == b.gross
 }
 
+spec fn is_new(wagon: Wagon, permitted: Kilograms) -> Bool {
+  wagon.permitted == permitted
+    and wagon.latest_permit is none
+    and wagon.weighings.is_empty()
+    and wagon.tares.all.is_empty()
+    and wagon.withdrawn.is_empty()
+}
+
 // What an entry does to a wagon that's already in the register.
 spec fn is_applied(entry: Entry, number: EntryNumber, was: Wagon, now: Wagon) -> Bool {
   match entry {
@@ -100,6 +126,21 @@ spec fn is_in_order(report: [ReportLine]) -> Bool {
         or (report[i].cause == report[j].cause
           and comes_before(report[i].change.before, report[j].change.before))
     }
+  }
+}
+
+// The lines are just those that the register's latest entry has to add to the report.
+spec fn is_reported(entry: Entry, lines: [ReportLine], was: Register, now: Register) -> Bool {
+  id = entry.wagon_id()
+  before = was.wagons.get(id) else return entry is :wagon(_, _) and lines.size == 0
+  after = now.wagons.get(id) else return false
+  match entry {
+    :wagon(_, _) | :tare(_) | :weighing(_) => lines.size == 0
+    :correction(reading) =>
+      is_report_of(lines, id, :correction(tare_of(reading, now.entry_count)), before, after)
+    :withdrawal(_) => is_report_of_withdrawal(lines, id, before, after)
+    :permit(_, permitted) =>
+      is_report_of(lines, id, :permit(now.entry_count, permitted), before, after)
   }
 }
 

@@ -40,6 +40,14 @@ pub fn Recorded.date(self) -> Date {
 // An entry as it was just before it was withdrawn, and the number and reason of the withdrawal.
 pub data Withdrawn { target: Recorded, by: EntryNumber, reason: Text }
 
+// A weighing as it was before an entry changed it, and as it was afterward.
+pub data Recomputed { before: Weighing, after: Weighing }
+
+pub fn Recomputed.changes_finding(self) -> Bool { @before.is_overloaded != @after.is_overloaded }
+
+// An entry returns just these, for the report. Only a preview lists every weighing that's reached.
+pub type FindingChange = Recomputed where it.changes_finding()
+
 pub type Wagon {
   pub readonly permitted: Kilograms,
   pub readonly latest_permit: EntryNumber?,  // This is none until the permitted load is put right.
@@ -136,14 +144,6 @@ pub fn Wagon.weigh(edit self, entry: EntryNumber, date: Date, gross: Kilograms) 
   weighing
 }
 
-// A weighing as it was before an entry changed it, and as it was afterward.
-pub data Recomputed { before: Weighing, after: Weighing }
-
-pub fn Recomputed.changes_finding(self) -> Bool { @before.is_overloaded != @after.is_overloaded }
-
-// An entry returns just these, for the report. Only a preview lists every weighing that's reached.
-pub type FindingChange = Recomputed where it.changes_finding()
-
 // Adds a tare, and recomputes every standing weighing on or after its date.
 pub fn Wagon.add_tare(edit self, tare: Tare) -> List<FindingChange> {
   proved require @is_older_than(tare.entry)
@@ -164,12 +164,7 @@ pub fn Wagon.add_tare(edit self, tare: Tare) -> List<FindingChange> {
       }
     }
 
-    invariant are_pairs(changed, (old @weighings)[..at], @weighings[..at])
-    invariant every i, was in old @weighings {
-      if was.is_overloaded != @weighings[i].is_overloaded {
-        changed.has(Recomputed { before: was, after: @weighings[i] })
-      }
-    }
+    invariant are_changes_up_to(at, changed, old @weighings, @weighings)
 
     before = @weighings[at]
     if before.is_withdrawn { continue }
@@ -267,12 +262,7 @@ fn Wagon.withdraw_tare(edit self, tare: Tare) -> List<FindingChange> {
       }
     }
 
-    invariant are_pairs(changed, (old @weighings)[..at], @weighings[..at])
-    invariant every i, was in old @weighings {
-      if was.is_overloaded != @weighings[i].is_overloaded {
-        changed.has(Recomputed { before: was, after: @weighings[i] })
-      }
-    }
+    invariant are_changes_up_to(at, changed, old @weighings, @weighings)
 
     before = @weighings[at]
     if before.is_withdrawn { continue }
@@ -307,12 +297,7 @@ pub fn Wagon.permit(edit self, entry: EntryNumber, permitted: Kilograms) -> List
       }
     }
 
-    invariant are_pairs(changed, (old @weighings)[..at], @weighings[..at])
-    invariant every i, was in old @weighings {
-      if was.is_overloaded != @weighings[i].is_overloaded {
-        changed.has(Recomputed { before: was, after: @weighings[i] })
-      }
-    }
+    invariant are_changes_up_to(at, changed, old @weighings, @weighings)
 
     before = @weighings[at]
     if before.is_withdrawn { continue }
@@ -342,18 +327,12 @@ pub fn Wagon.preview_with(self, tares: TareHistory, date: Date) -> List<Recomput
   var recomputed = List<Recomputed>()
   for at in first..@weighings.size {
     invariant recomputed.size <= at - first
+    invariant every each in recomputed { is_reached(date, each.before) }
     invariant every now: Wagon {
       if is_given_tares(tares, date, self, now) {
-        are_pairs(recomputed, @weighings[..at], now.weighings[..at])
-          and every i, each in @weighings[..at] {
-            if is_reached(date, each) {
-              recomputed.has(Recomputed { before: each, after: now.weighings[i] })
-            }
-          }
+        has_all_reached(date, recomputed, @weighings[..at], now.weighings[..at])
       }
     }
-
-    invariant every each in recomputed { is_reached(date, each.before) }
 
     before = @weighings[at]
     if before.is_withdrawn { continue }

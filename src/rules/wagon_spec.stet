@@ -76,6 +76,22 @@ pub spec fn are_changes(list: [FindingChange], was: Wagon, now: Wagon) -> Bool {
     }
 }
 
+// The same, while a loop is under way. Only the findings before `at` differ so far.
+spec fn are_changes_up_to(
+  at: Int,
+  list: [FindingChange],
+  was: [Weighing],
+  now: [Weighing],
+) -> Bool {
+  now.size == was.size
+    and 0 <= at <= was.size
+    and are_pairs(list, was[..at], now[..at])
+    and every i, before in was {
+      after = now[i]
+      if before.is_overloaded != after.is_overloaded { list.has(Recomputed { before, after }) }
+    }
+}
+
 // `after` has the figures of `before`, and the net load and finding that those tares give them.
 spec fn is_reassessed(
   before: Weighing,
@@ -176,4 +192,11 @@ spec fn is_given_tares(tares: TareHistory, date: Date, was: Wagon, now: Wagon) -
   has_same_load(was, now)
     and keeps_weighings(date, was.weighings, now.weighings)
     and every each: Tare { now.tares.all.has(each) == tares.all.has(each) }
+}
+
+// The list is in order, and has each standing weighing from that date on.
+spec fn has_all_reached(date: Date, list: [Recomputed], was: [Weighing], now: [Weighing]) -> Bool {
+  are_pairs(list, was, now) and every i, before in was {
+    if is_reached(date, before) { list.has(Recomputed { before, after: now[i] }) }
+  }
 }
