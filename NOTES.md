@@ -15,8 +15,8 @@ An entry that isn't withdrawn is *standing*. One that's withdrawn counts for not
 4. No finding changes unnoticed: the report has every finding that a correction, a withdrawal or a
    `permit` changed, and nothing else. It never loses a line, even about an entry that's since
    withdrawn.
-5. Nothing vanishes. Each weighing, tare and correction ever recorded is in its wagon's `list` exactly
-   once, standing or withdrawn.
+5. Nothing vanishes. Each weighing, tare and correction ever recorded is in its wagon's `list`
+   exactly once, standing or withdrawn.
 6. A withdrawn entry's figures are never recorded afresh without `--again`.
 7. After a crash, the register holds exactly what was confirmed, in the order it was confirmed, and
    reports no loss. An entry is confirmed once it's safe on disk, and "Recorded" is only printed
@@ -31,8 +31,8 @@ An entry that isn't withdrawn is *standing*. One that's withdrawn counts for not
 
 ## Other rules
 - A correction may be dated before the wagon's first tare, or after its last weighing.
-- Every weight, and the permitted load, is at least 1 kg. An unlikely one is accepted, but a weight or
-  an entry number that's too large for 64 bits is exit 2.
+- Every weight, and the permitted load, is at least 1 kg. An unlikely one is accepted, but a weight
+  or an entry number that's too large for 64 bits is exit 2.
 - A gross weight below the tare gives a negative net load, which is kept and isn't an overload.
 - Ids are compared exactly. `a1` isn't `A1`.
 - An id or a reason is exit 2 if it's empty, has a control character, or begins or ends with a space
